@@ -1,0 +1,42 @@
+// The game's time, which is counted in turns of five minutes from midnight before Monday.
+
+const minutes_per_turn = 5
+pub const turns_per_hour = 12
+pub const turns_per_day = 24 * turns_per_hour
+
+const day_names: [Str; 6] = ["Mon", "Tue", "Wed", "Thu", "Fri", "Sat"]
+
+// She comes to the shore on Monday at 08:00, and the week ends with the feast on Saturday at 18:00.
+pub const first_turn = 8 * turns_per_hour
+pub const last_turn = 5 * turns_per_day + 18 * turns_per_hour
+
+pub type Turn = Int where 0 <= it <= last_turn
+
+// Day 0 is Monday.
+pub fn at(day: Int, hour: Int) -> Turn { day * turns_per_day + hour * turns_per_hour }
+
+pub fn day_of(turn: Turn) -> Int { turn / turns_per_day }
+
+pub fn hour_of(turn: Turn) -> Int { turn % turns_per_day / turns_per_hour }
+
+// As in "Tue 14:05".
+pub fn stamp(turn: Turn) -> Text {
+  minute = turn % turns_per_hour * minutes_per_turn
+  "{day_names[day_of(turn)]} {hour_of(turn).zero_pad(2)}:{minute.zero_pad(2)}"
+}
+
+// As in "3h05".
+pub fn span(turns: Int) -> Text {
+  "{turns / turns_per_hour}h{(turns % turns_per_hour * minutes_per_turn).zero_pad(2)}"
+}
+
+expect stamp(first_turn) == "Mon 08:00"
+expect stamp(at(1, 0) - 1) == "Mon 23:55"
+expect stamp(last_turn) == "Sat 18:00"
+expect span(37) == "3h05"
+
+test "no two turns have the same stamp" {
+  var stamps = Set<Text>()
+  for turn in 0..=last_turn { stamps.add(stamp(turn)) }
+  expect stamps.size == last_turn + 1
+}
