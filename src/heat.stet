@@ -1,0 +1,62 @@
+// How the heat of one patch of ground changes in one turn.
+
+// A temperature, in thousandths of a degree Celsius.
+pub type Heat = Int where -9000 <= it <= 130_000
+
+pub const degree = 1000
+
+// How much of the gap to its own temperature something closes in a turn, in ten-thousandths.
+pub type Pull = Int where 0 <= it <= 2000
+
+const air_pull = 60
+
+// The temperature of both the rain and the lake.
+const cold_water = 3 * degree
+
+// All that can change the heat.
+pub data Causes {
+  spring_water: Heat,
+  spring: Pull = 0,
+  air: Heat,
+  rain: Pull = 0,
+  lake: Pull = 0,
+  digging: Pull = 0,
+}
+
+pub fn after_turn(heat: Heat, causes: Causes) -> Heat {
+  // Only a spring makes the ground warmer than the air.
+  claim result
+    <= max(heat, if causes.spring > 0 { max(causes.spring_water, causes.air) } else { causes.air })
+
+  // Heat isn't lost without a cause, or made from nothing.
+  claim if heat == causes.air
+      and causes == Causes { spring_water: causes.spring_water, air: heat } {
+    result == heat
+  }
+
+  claim result >= min(heat, min(causes.air, cold_water))
+
+  heat
+    + share(max(causes.spring_water - heat, 0), causes.spring)
+    + share(causes.air - heat, air_pull)
+    - share(max(heat - cold_water, 0), causes.rain)
+    - share(max(heat - cold_water, 0), causes.lake)
+    - share(max(heat - causes.air, 0), causes.digging)
+}
+
+fn share(gap: Int, pull: Pull) -> Int { gap * pull / 10_000 }
+
+// More rain, more lake or more digging never leaves the ground warmer.
+pub proof fn cooling_never_warms(heat: Heat, mild: Causes, harsh: Causes) {
+  require harsh == Causes { ..mild, rain: harsh.rain, lake: harsh.lake, digging: harsh.digging }
+  require harsh.rain >= mild.rain, harsh.lake >= mild.lake, harsh.digging >= mild.digging
+
+  claim after_turn(heat, harsh) <= after_turn(heat, mild)
+}
+
+// As in "93.4°", to the nearest tenth of a degree.
+pub fn text(heat: Heat) -> Text {
+  tenths = (heat.abs() + 50) / 100
+  sign = if heat < 0 and tenths > 0 { "-" } else { "" }
+  "{sign}{tenths / 10}.{tenths % 10}°"
+}
