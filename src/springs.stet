@@ -1,0 +1,51 @@
+// The springs that feed the hot channels, and how each one's flow changes through the week.
+import random
+import ./clock { Turn, turns_per_hour }
+import ./heat { Heat, degree }
+
+pub type Habit = steady | pulsing(period: Int, phase: Int) | fading(from: Turn) | waking(from: Turn)
+
+// The water is under pressure, so it can be above boiling.
+pub data Spring { water: Heat, habit: Habit }
+
+pub type Percent = Int where 0 <= it <= 100
+
+const turns_to_change = 20 * turns_per_hour
+
+// Every shore has two springs that can be trusted, one of them fierce, and two that can't.
+pub fn draw(edit rng: random.Rng) -> List<Spring> {
+  period = rng.between(9, 16) * turns_per_hour
+  change = clock.at(1, rng.between(0, 23))
+  var all: List<Spring> = [
+    Spring { water: rng.between(106, 111) * degree, habit: :steady },
+    Spring { water: rng.between(124, 129) * degree, habit: :steady },
+    Spring { water: rng.between(114, 122) * degree, habit: :pulsing(period, rng.below(period)) },
+    Spring {
+      water: rng.between(110, 118) * degree,
+      habit: if rng.chance(0.6) { :fading(change) } else { :waking(change) },
+    },
+  ]
+  rng.shuffle(edit all)
+  all
+}
+
+// Returns how much of its full flow the spring gives.
+pub fn Spring.strength(self, turn: Turn) -> Percent {
+  match @habit {
+    :steady => 100
+    :pulsing(period, phase) => if (turn + phase) % period < period * 3 / 5 { 100 } else { 15 }
+    :fading(from) => 100 - progress(turn - from)
+    :waking(from) => 4 + progress(turn - from)
+  }
+}
+
+// Rises from 0 to 96 as a spring changes, since even a dormant one keeps a trickle.
+fn progress(turns: Int) -> Int { turns.clamp(0, turns_to_change) * 96 / turns_to_change }
+
+fn strengths(habit: Habit, hours: [Int]) -> List<Int> {
+  hours.map(hour => Spring { water: 100 * degree, habit }.strength(hour * turns_per_hour))
+}
+
+expect strengths(:fading(120), [0, 10, 20, 30, 100]) == [100, 100, 52, 4, 4]
+expect strengths(:waking(120), [0, 10, 20, 30, 100]) == [4, 4, 52, 100, 100]
+expect strengths(:pulsing(120, 0), [0, 5, 6, 9, 10]) == [100, 100, 15, 15, 100]
