@@ -1,0 +1,115 @@
+// The shore as time passes: its heat, its snow and the pits that she has dug.
+import random
+import ./clock { Turn, first_turn, last_turn }
+import ./grid { Place }
+import ./heat { Causes, Heat, Pull, degree }
+import ./land { Land }
+import ./weather { Weather }
+
+// The lake soaks and chills ground that's within this many millimeters of it.
+const seep_height = 120
+
+const deepest_snow = 120
+const thin_snow = 20
+
+pub type Surface = lake | flood | pit | snow | slush | moss | birch | sand | earth
+
+pub type Shore {
+  pub readonly land: Land,
+  pub readonly weather: Weather,
+  pub readonly now: Turn,
+  pub readonly heats: List<Heat>,
+  snow: List<Int>,
+  pub readonly pits: List<Place> = [],
+} where heats.size == grid.size and snow.size == grid.size
+
+pub fn Shore.new(edit rng: random.Rng) -> Shore {
+  Shore.of(Land.new(edit rng), Weather.new(edit rng))
+}
+
+// Returns the shore as she finds it on Monday morning, long after its heat has settled.
+pub fn Shore.of(take land: Land, take weather: Weather) -> Shore {
+  var heats = List<Heat>(), snow = List<Int>()
+  for place in 0..grid.size {
+    usual = causes(land, weather, [], place, first_turn)
+    var settled: Heat = 0
+    for _ in 0..600 { settled = heat.after_turn(settled, usual) }
+    heats.push(settled)
+    snow.push(snow_that_can_lie(settled, land.at(place).thaw))
+  }
+
+  Shore { land, weather, now: first_turn, heats, snow }
+}
+
+pub fn Shore.pass_turn(edit self) {
+  require @now < last_turn
+
+  @heats = List.filled_by(grid.size, place => @next_heat(place))
+  @snow = List.filled_by(grid.size, place => @next_snow(place))
+  @now += 1
+}
+
+fn Shore.next_heat(self, place: Place) -> Heat {
+  heat.after_turn(@heats[place], causes(@land, @weather, @pits, place, @now))
+}
+
+fn causes(land: Land, weather: Weather, pits: [Place], place: Place, turn: Turn) -> Causes {
+  (patch, hour) = (land.at(place), weather.at(turn))
+  Causes {
+    spring_water: patch.spring.water,
+    spring: patch.flow * patch.spring.strength(turn) / 100,
+    air: hour.air * degree,
+    rain: hour.sky.rainfall * 22,
+    lake: lake_pull(patch.height - hour.lake),
+    digging: digging_pull(pits, place),
+  }
+}
+
+fn lake_pull(above_water: Int) -> Pull {
+  if above_water <= 0 { 1500 } else { max(seep_height - above_water, 0) }
+}
+
+// An open pit lets out its own heat quickly, and a little of its neighbors'.
+fn digging_pull(pits: [Place], place: Place) -> Pull {
+  if pits.has(place) { 500 } else { 45 * pits.count(pit => grid.distance(pit, place) == 1) }
+}
+
+fn Shore.next_snow(self, place: Place) -> Int {
+  if @above_water(place) <= 0 or @pits.has(place) { return 0 }
+  sky = @weather.at(@now).sky
+  (depth, most) = (@snow[place], snow_that_can_lie(@heats[place], @land.at(place).thaw))
+  melted = sky.rainfall.ceil_div(2) + if depth > most { 2 } else { 0 }
+  fallen = if depth < most { sky.snowfall / clock.turns_per_hour } else { 0 }
+  max(depth - melted + fallen, 0)
+}
+
+fn snow_that_can_lie(ground: Heat, thaw: Heat) -> Int {
+  if ground >= thaw { 0 } else if ground >= thaw / 2 { thin_snow } else { deepest_snow }
+}
+
+pub fn Shore.open_pit(edit self, place: Place) { @pits.push_unique(place) }
+
+pub fn Shore.fill_pit(edit self, place: Place) { @pits.retain(pit => pit != place) }
+
+// In millimeters. It's 0 or less where the ground is under water.
+pub fn Shore.above_water(self, place: Place) -> Int {
+  @land.at(place).height - @weather.at(@now).lake
+}
+
+// Returns what she sees there, which never includes a pot.
+pub fn Shore.surface(self, place: Place) -> Surface {
+  patch = @land.at(place)
+  if @land.is_lake(place) { return :lake }
+  if @above_water(place) <= 0 { return :flood }
+  if @pits.has(place) { return :pit }
+  if patch.plant == :birch { return :birch }
+  if @snow[place] > thin_snow { return :snow }
+  if patch.plant == :moss { return :moss }
+  if @snow[place] > 0 { :slush } else if patch.height < 300 { :sand } else { :earth }
+}
+
+pub fn Shore.is_steaming(self, place: Place) -> Bool {
+  ground = @heats[place]
+  if @above_water(place) <= 0 { return ground >= 14 * degree }
+  ground >= @land.at(place).thaw + 55 * degree or (@pits.has(place) and ground >= 40 * degree)
+}
