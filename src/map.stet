@@ -1,0 +1,105 @@
+// Draws the shore as she sees it, two columns to a place. It can be read without color too.
+import extra/tui { Frame, Style }
+import ./clock
+import ./game { Game }
+import ./grid { Place }
+import ./paint { Rgb, rgb }
+import ./shore { Surface }
+
+// The row numbers are to the left of the map, and the column letters above it.
+const margin = 3
+pub const width = margin + 2 * grid.columns
+pub const height = 1 + grid.rows
+
+type Tile { glyph: Text, ink: Rgb, ground: Rgb, is_bold: Bool = false }
+
+// Each place picks one of the glyphs, so that wide stretches have some grain.
+type Look { ink: Int, ground: Int, glyphs: [Str; 4] }
+
+table look_of(surface: Surface) -> Look {
+  :lake  => Look { ink: 0x5f8fb4, ground: 0x16385a, glyphs: ["≈≈", "≈~", "~≈", "~~"] }
+  :flood => Look { ink: 0x9cc4dc, ground: 0x35648a, glyphs: ["~ ", " ~", "~-", "-~"] }
+  :pit   => Look { ink: 0xc9955c, ground: 0x1a120c, glyphs: [`\/`, `\/`, `\/`, `\/`] }
+  :snow  => Look { ink: 0xb9c6d2, ground: 0xe4ebf0, glyphs: ["  ", "  ", "  ", "  "] }
+  :slush => Look { ink: 0x6f7780, ground: 0xadb3b6, glyphs: [". ", " .", ". ", " ."] }
+  :moss  => Look { ink: 0xa9d66b, ground: 0x476b30, glyphs: [`""`, `",`, `,"`, `"'`] }
+  :birch => Look { ink: 0x5a4636, ground: 0xe4ebf0, glyphs: ["Y ", " Y", "Y ", " Y"] }
+  :sand  => Look { ink: 0x6b6b70, ground: 0x2e2d31, glyphs: ["::", ":.", ".:", "::"] }
+  :earth => Look { ink: 0x8d7358, ground: 0x54402f, glyphs: [".:", ":.", "..", ",."] }
+}
+
+const wisps: [Str; 4] = [") ", "()", " (", ")("]
+
+// `beat` counts real time, and only moves the steam, the waves and the weather.
+pub fn draw(edit frame: Frame, game: Game, beat: Int) {
+  for column in 0..grid.columns {
+    style = ruler_style(column == grid.column_of(game.place))
+    frame.put(margin + 2 * column, 0, grid.column_name(column), style)
+  }
+
+  for row in 0..grid.rows {
+    frame.put(0, 1 + row, "{row + 1}".pad_start(2), ruler_style(row == grid.row_of(game.place)))
+  }
+
+  for place in 0..grid.size {
+    tile = tile_at(game, place, beat)
+    style = Style { color: tile.ink.color(), background: tile.ground.color(), bold: tile.is_bold }
+    frame.put(margin + 2 * grid.column_of(place), 1 + grid.row_of(place), tile.glyph, style)
+  }
+}
+
+fn ruler_style(is_hers: Bool) -> Style {
+  if is_hers { paint.heading } else { paint.faint }
+}
+
+fn tile_at(game: Game, place: Place, beat: Int) -> Tile {
+  if place == game.place { return token("@ ", ink: 0xffffff, ground: 0xc2272d) }
+  if place == game.shore.land.hut { return token(`/\`, ink: 0xffd98a, ground: 0x2f4a26) }
+  tile = scenery(game, place, beat)
+  (night, darkness) = (rgb(0x0b1230), darkness_at(clock.hour_of(game.now())))
+  Tile {
+    ..tile,
+    ink: tile.ink.toward(night, darkness),
+    ground: tile.ground.toward(night, darkness),
+  }
+}
+
+fn token(glyph: Str, ink: Int, ground: Int) -> Tile {
+  Tile { glyph, ink: rgb(ink), ground: rgb(ground), is_bold: true }
+}
+
+fn scenery(game: Game, place: Place, beat: Int) -> Tile {
+  surface = game.shore.surface(place)
+  look = look_of(surface)
+  ground = rgb(look.ground).toward(rgb(0x60707c), 2 * (grain(place) % 5))
+  if surface != :pit and game.shore.is_steaming(place) {
+    glyph = wisps[(grain(place) + beat) % 4]
+    return Tile { glyph, ink: rgb(0xffffff), ground: ground.toward(rgb(0xd8c8b8), 25) }
+  }
+
+  // What's falling drifts down the screen, a row to a beat.
+  sky = game.shore.weather.at(game.now()).sky
+  gust = grain((place - beat * grid.columns).floor_mod(grid.size)) % 100
+  if surface != :pit and gust < 2 * sky.rainfall + 2 * sky.rainfall.sign() {
+    return Tile { glyph: "/ ", ink: rgb(0x74a8e0), ground }
+  }
+
+  if surface != :pit and gust < sky.snowfall / 2 {
+    return Tile { glyph: "* ", ink: rgb(0xffffff), ground }
+  }
+
+  ripple = if surface is :lake | :flood { beat / 2 } else { 0 }
+  Tile { glyph: look.glyphs[(grain(place) + ripple) % 4], ink: rgb(look.ink), ground }
+}
+
+// A fixed number for each place that looks random.
+fn grain(place: Place) -> Int { ((place + 7) * (place + 131) * 2_654_435_761 / 4096) % 1000 }
+
+// In percent.
+table darkness_at(hour: Int) -> Int {
+  9..=17  => 0
+  8 or 18 => 8
+  7 or 19 => 20
+  20      => 35
+  else    => 60
+}
