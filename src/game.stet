@@ -2,15 +2,19 @@
 import random
 import ./clock { Turn, last_turn, turns_per_hour }
 import ./grid { Direction, Place }
+import ./heat { Heat }
+import ./notebook { Entry, Note, Notebook }
 import ./shore { Shore }
 
 const dawn_hour = 7
 const dusk_hour = 21
 
-pub type Action = walk(Direction) | wait | sleep
+const turns_to_probe = 2
+
+pub type Action = walk(Direction) | probe | write(Text) | wait | sleep
 
 // What came of an action, for the screen to tell.
-pub type Outcome = walked | waited | slept
+pub type Outcome = walked | probed(Heat) | wrote | waited | slept
 
 pub table Refusal | message: Str {
   week_is_over    | "The week is over."
@@ -20,7 +24,11 @@ pub table Refusal | message: Str {
   deep_water      | "The lake is too deep to wade."
 }
 
-pub type Game { pub readonly shore: Shore, pub readonly place: Place }
+pub type Game {
+  pub readonly shore: Shore,
+  pub readonly place: Place,
+  pub readonly notebook: Notebook = Notebook.new(),
+}
 
 pub fn Game.new(seed: u32) -> Game {
   var rng = random.new(seed)
@@ -37,9 +45,11 @@ pub fn Game.is_over(self) -> Bool { @now() == last_turn }
 // Fails with a Refusal, and changes nothing, if she can't do that now.
 pub fn Game.act(edit self, action: Action) -> Outcome {
   if @is_over() { fail Refusal.week_is_over }
-  if @is_dark() and action is not :sleep { fail Refusal.dark }
+  if @is_dark() and action is not :sleep | :write(_) { fail Refusal.dark }
   match action {
     :walk(direction) => @walk(direction)
+    :probe => @probe()
+    :write(words) => @write(words)
     :wait => @wait()
     :sleep => @sleep()
   }
@@ -55,6 +65,20 @@ fn Game.walk(edit self, direction: Direction) -> Outcome {
   :walked
 }
 
+// The reading is taken once the thermometer has settled, and that's the time that she notes.
+fn Game.probe(edit self) -> Outcome {
+  @need_time(turns_to_probe)
+  @pass(turns_to_probe)
+  found = @shore.heats[@place]
+  @note(:reading(found))
+  :probed(found)
+}
+
+fn Game.write(edit self, words: Str) -> Outcome {
+  @note(:remark(words))
+  :wrote
+}
+
 // She waits for the next full hour.
 fn Game.wait(edit self) -> Outcome {
   @pass(turns_per_hour - @now() % turns_per_hour)
@@ -67,6 +91,10 @@ fn Game.sleep(edit self) -> Outcome {
   @pass(min(morning, last_turn) - @now())
   @place = @shore.land.hut
   :slept
+}
+
+fn Game.note(edit self, take note: Note) {
+  @notebook.add(Entry { turn: @now(), place: @place, note })
 }
 
 fn Game.need_time(self, turns: Int) {

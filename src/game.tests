@@ -28,3 +28,23 @@ test "the week ends at the feast" {
   expect game.play(List.filled(7, Action.sleep)) fails :week_is_over
   expect game.stamp() == "Sat 18:00"
 }
+
+test "a probe notes the ground's real heat, with the time, and leaves it as it was" {
+  var game = Game.new(1), undisturbed = Game.new(1).shore
+  game.play([:walk(:north), :probe])
+  for _ in 0..3 { undisturbed.pass_turn() }
+  expect game.shore.heats == undisturbed.heats
+
+  (place, found) = (game.place, undisturbed.heats[game.place])
+  game.play([:sleep, :probe])
+  expect game.notebook.entries[0]
+    == Entry { turn: clock.at(0, 8) + 3, place, note: :reading(found) }
+}
+
+test "there's no time to probe five minutes before the feast" {
+  var game = Game.new(1)
+  game.play(List.filled(5, Action.sleep) + List.filled(10, Action.wait))
+  game.play(List.filled(5, Action.probe) + [:walk(:north)])
+  expect game.act(:probe) fails :no_time
+  expect game.stamp() == "Sat 17:55"
+}

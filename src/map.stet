@@ -3,6 +3,7 @@ import extra/tui { Frame, Style }
 import ./clock
 import ./game { Game }
 import ./grid { Place }
+import ./heat { Heat }
 import ./paint { Rgb, rgb }
 import ./shore { Surface }
 
@@ -28,10 +29,13 @@ table look_of(surface: Surface) -> Look {
   :earth => Look { ink: 0x8d7358, ground: 0x54402f, glyphs: [".:", ":.", "..", ",."] }
 }
 
+// A reading that's older than this is drawn faded.
+const fresh_turns = 6 * clock.turns_per_hour
+
 const wisps: [Str; 4] = [") ", "()", " (", ")("]
 
 // `beat` counts real time, and only moves the steam, the waves and the weather.
-pub fn draw(edit frame: Frame, game: Game, beat: Int) {
+pub fn draw(edit frame: Frame, game: Game, shows_readings: Bool, beat: Int) {
   for column in 0..grid.columns {
     style = ruler_style(column == grid.column_of(game.place))
     frame.put(margin + 2 * column, 0, grid.column_name(column), style)
@@ -42,7 +46,7 @@ pub fn draw(edit frame: Frame, game: Game, beat: Int) {
   }
 
   for place in 0..grid.size {
-    tile = tile_at(game, place, beat)
+    tile = tile_at(game, place, shows_readings, beat)
     style = Style { color: tile.ink.color(), background: tile.ground.color(), bold: tile.is_bold }
     frame.put(margin + 2 * grid.column_of(place), 1 + grid.row_of(place), tile.glyph, style)
   }
@@ -52,9 +56,13 @@ fn ruler_style(is_hers: Bool) -> Style {
   if is_hers { paint.heading } else { paint.faint }
 }
 
-fn tile_at(game: Game, place: Place, beat: Int) -> Tile {
+fn tile_at(game: Game, place: Place, shows_readings: Bool, beat: Int) -> Tile {
   if place == game.place { return token("@ ", ink: 0xffffff, ground: 0xc2272d) }
   if place == game.shore.land.hut { return token(`/\`, ink: 0xffd98a, ground: 0x2f4a26) }
+  if shows_readings and game.notebook.readings_at(place).last() is some((turn, found)) {
+    return reading_tile(found, is_fresh: game.now() - turn <= fresh_turns)
+  }
+
   tile = scenery(game, place, beat)
   (night, darkness) = (rgb(0x0b1230), darkness_at(clock.hour_of(game.now())))
   Tile {
@@ -66,6 +74,17 @@ fn tile_at(game: Game, place: Place, beat: Int) -> Tile {
 
 fn token(glyph: Str, ink: Int, ground: Int) -> Tile {
   Tile { glyph, ink: rgb(ink), ground: rgb(ground), is_bold: true }
+}
+
+fn reading_tile(found: Heat, is_fresh: Bool) -> Tile {
+  degrees = found / heat.degree
+  glyph = if degrees >= 100 { "++" } else { "{degrees}".pad_start(2) }
+  (color, dark) = (paint.of_heat(degrees), rgb(0x15151a))
+  if is_fresh {
+    Tile { glyph, ink: dark, ground: color }
+  } else {
+    Tile { glyph, ink: color, ground: dark }
+  }
 }
 
 fn scenery(game: Game, place: Place, beat: Int) -> Tile {

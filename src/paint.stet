@@ -18,6 +18,17 @@ pub fn Rgb.toward(self, other: Rgb, percent: Int) -> Rgb {
 
 pub fn Rgb.color(self) -> Color { :rgb(u8(@red), u8(@green), u8(@blue)) }
 
+// The same scale colors the readings on the map and a loaf's chart.
+pub fn of_heat(degrees: Int) -> Rgb {
+  rgb(match degrees {
+    ..=39 => 0x8fc1f0
+    40..=59 => 0xb9e0c9
+    60..=84 => 0xffe066
+    85..=99 => 0xffa23e
+    else => 0xff6b6b
+  })
+}
+
 pub const heading = Style { color: :yellow, bold: true }
 pub const faint = Style { dim: true }
 pub const warning = Style { color: :red, bold: true }

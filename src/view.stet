@@ -5,6 +5,7 @@ import ./app { App }
 import ./clock
 import ./game { Action, Game }
 import ./grid
+import ./heat
 import ./map
 import ./paint
 import ./shore { Surface }
@@ -22,6 +23,7 @@ const action_keys: List<(Key, Action)> = [
   (:char('j'), :walk(:south)),
   (:char('h'), :walk(:west)),
   (:char('l'), :walk(:east)),
+  (:char('p'), :probe),
   (:char('w'), :wait),
   (:char('z'), :sleep),
 ]
@@ -34,7 +36,10 @@ pub fn show(edit app: App) {
       if ui.is_pressed(:char('q')) { ui.quit() }
     } else {
       padding = ((width - columns) / 2, (height - rows) / 2)
-      ui.column(height: :fill, padding: padding, () => shore_page(edit app))
+      ui.column(height: :fill, padding: padding, () => match app.page {
+        :shore => shore_page(edit app)
+        :notebook | :writing => notebook_page(edit app)
+      })
     }
   })
 }
@@ -46,7 +51,7 @@ fn shore_page(edit app: App) {
 
   ui.label(" {headline(app.game)}", style: Style { bold: true })
   ui.canvas(width: :fixed(map.width), height: :fixed(map.height), (edit frame) => {
-    map.draw(edit frame, app.game, beats)
+    map.draw(edit frame, app.game, app.shows_readings, beats)
   })
 
   ui.label(underfoot(app.game), style: Style { color: :cyan })
@@ -54,13 +59,40 @@ fn shore_page(edit app: App) {
     ui.text(app.message, style: if app.is_refusal { paint.warning } else { Style {} })
   })
 
-  ui.label("arrows walk  w wait  z sleep  q quit", style: paint.faint)
+  ui.label("arrows walk  p probe  w wait  z sleep  n notes  q quit", style: paint.faint)
 
   for (key, action) in action_keys {
     if ui.is_pressed(key) { app.act(action) }
   }
 
+  if ui.is_pressed(:char('n')) { app.page = :notebook }
+  if ui.is_pressed(:char('t')) { app.shows_readings = not app.shows_readings }
   if ui.is_pressed(:char('q')) { ui.quit() }
+}
+
+fn notebook_page(edit app: App) {
+  entries = app.game.notebook.entries
+  ui.label("NOTEBOOK   {clock.stamp(app.game.now())}", style: paint.heading)
+  if entries.is_empty() { ui.label("Its pages are still blank.", style: paint.faint) }
+  ui.scroll_list("entries", entries.size, follows_end: true, index => {
+    entry = entries[index]
+    ui.text(entry.line(), style: Style { bold: entry.note is not :reading(_) })
+  })
+
+  if app.page == :writing {
+    ui.focus("remark")
+    hint = "Write a line about {grid.name(app.game.place)}. Enter keeps it, and Esc doesn't."
+    if ui.text_input("remark", edit app.draft, placeholder: hint) { app.finish_writing() }
+    if ui.is_pressed(:escape) { (app.page, app.draft) = (:notebook, "") }
+  } else {
+    ui.label("arrows scroll  w write a line  n close", style: paint.faint)
+    if ui.is_pressed(:char('w')) { app.page = :writing }
+    if is_closed_by('n') { app.page = :shore }
+  }
+}
+
+fn is_closed_by(key: Char) -> Bool {
+  ui.is_pressed(:char(key)) or ui.is_pressed(:escape) or ui.is_pressed(:char('q'))
 }
 
 fn headline(game: Game) -> Text {
@@ -74,7 +106,13 @@ fn underfoot(game: Game) -> Text {
   steam = if shore.is_steaming(place) { ", steaming" } else { "" }
   above = shore.above_water(place)
   level = if above > 0 { "{above / 10} cm above the lake" } else { "{-above / 10} cm deep" }
-  "{grid.name(place)}: {what}{steam}, {level}."
+  reading = if game.notebook.readings_at(place).last() is some((turn, found)) {
+    " {heat.text(found)} on {clock.stamp(turn)}."
+  } else {
+    ""
+  }
+
+  "{grid.name(place)}: {what}{steam}, {level}.{reading}"
 }
 
 table surface_name(surface: Surface) -> Str {

@@ -34,3 +34,24 @@ test "a small window says so, and time stands still in it" {
   var player = Player.new((60, 20))
   expect player.press("kz").contains("80 columns") and player.app.game.now() == clock.first_turn
 }
+
+test "a reading is told, and is still in the notebook with its time a day later" {
+  var player = Player.new()
+  screen = player.press("kkp")
+  shown = heat.text(player.app.game.shore.heats[player.app.game.place])
+  expect screen.contains("settles at {shown}") and screen.contains("{shown} on Mon 08:20")
+  expect player.press("zn").contains("Mon 08:20  L15  thermometer {shown}")
+}
+
+test "t hides the readings on the map, and shows them again" {
+  probed_row = 16
+  expect screen_after("kkpk").lines()[probed_row] != screen_after("kkpkt").lines()[probed_row]
+  expect screen_after("kkpktt") == screen_after("kkpk")
+}
+
+test "she can write a line of her own, whose letters aren't taken for commands" {
+  expect screen_after("knwquick, zap þorri\r").contains("Mon 08:05  L16  “quick, zap þorri”")
+  expect screen_after("nwnever mind\x1b").contains("still blank")
+  expect screen_after("nw  \r").contains("still blank")
+  expect screen_after("nwhi\rnk").contains("Mon 08:05")
+}

@@ -1,0 +1,40 @@
+// Her notebook. A line can be added, but never changed or torn out.
+import ./clock { Turn }
+import ./grid { Place }
+import ./heat { Heat }
+
+pub type Note = reading(Heat) | remark(Text)
+
+pub data Entry { turn: Turn, place: Place, note: Note }
+
+pub type Notebook { pub readonly entries: List<Entry> = [] }
+
+pub fn Notebook.new() -> Notebook { Notebook {} }
+
+pub fn Notebook.add(edit self, take entry: Entry) { @entries.push(entry) }
+
+// Returns when each reading at this place was taken and what it was, the oldest first.
+pub fn Notebook.readings_at(self, place: Place) -> List<(Turn, Heat)> {
+  @entries.filter_map(entry => {
+    if entry.place == place and entry.note is :reading(found) { (entry.turn, found) } else { none }
+  })
+}
+
+pub fn Entry.line(self) -> Text {
+  what = match @note {
+    :reading(found) => "thermometer {heat.text(found)}"
+    :remark(words) => "“{words}”"
+  }
+
+  "{clock.stamp(@turn)}  {grid.name(@place).pad_end(3)}  {what}"
+}
+
+test "a place's readings keep their own times, and leave out other places" {
+  var book = Notebook.new()
+  book.add(Entry { turn: 100, place: 5, note: :reading(90_000) })
+  book.add(Entry { turn: 102, place: 6, note: :reading(10_000) })
+  book.add(Entry { turn: 102, place: 5, note: :remark("smells of eggs") })
+  book.add(Entry { turn: 400, place: 5, note: :reading(61_250) })
+  expect book.readings_at(5) == [(100, 90_000), (400, 61_250)]
+  expect book.entries[3].line() == "Tue 09:20  F1   thermometer 61.3°"
+}
