@@ -1,6 +1,7 @@
 // The state of the interface: the game, and what she's being told.
 import ./game { Action, Game, Outcome }
 import ./heat { Heat, degree }
+import ./loaf { Loaf }
 
 pub type Page = shore | notebook | writing
 
@@ -34,6 +35,11 @@ fn tell(outcome: Outcome) -> Text {
   match outcome {
     :walked => ""
     :probed(found) => "The thermometer settles at {heat.text(found)}. {opinion(found)}"
+    :refilled => "You fill your empty pots with rye dough."
+    :buried => "You lower the pot, and shovel the ground back over it."
+    :lifted(pot) => "You cut the loaf: {Loaf.of(pot.temperatures).summary()}."
+    :opened_pit => "There's no pot here. The open pit will cool the ground around it; d fills it."
+    :filled_pit => "You fill the pit, and tread it down."
     :wrote => ""
     :waited => "You stamp your feet and watch the steam."
     :slept => "You wake in the hut."

@@ -3,18 +3,33 @@ import random
 import ./clock { Turn, last_turn, turns_per_hour }
 import ./grid { Direction, Place }
 import ./heat { Heat }
+import ./loaf { Loaf }
 import ./notebook { Entry, Note, Notebook }
-import ./shore { Shore }
+import ./shore { Pot, Shore }
 
 const dawn_hour = 7
 const dusk_hour = 21
 
 const turns_to_probe = 2
+const turns_to_dig = 2
+const turns_to_fill = 1
 
-pub type Action = walk(Direction) | probe | write(Text) | wait | sleep
+pub const pot_count = 4
+
+pub type Action = walk(Direction) | probe | bury | dig | write(Text) | wait | sleep
 
 // What came of an action, for the screen to tell.
-pub type Outcome = walked | probed(Heat) | wrote | waited | slept
+pub type Outcome =
+  | walked
+  | refilled
+  | probed(Heat)
+  | buried
+  | lifted(Pot)
+  | opened_pit
+  | filled_pit
+  | wrote
+  | waited
+  | slept
 
 pub table Refusal | message: Str {
   week_is_over    | "The week is over."
@@ -22,12 +37,19 @@ pub table Refusal | message: Str {
   dark            | "It's too dark to work. Press z to go home and sleep."
   lava            | "The lava field is too rough to cross."
   deep_water      | "The lake is too deep to wade."
+  hut_floor       | "That's the floor of your hut."
+  flooded         | "The hole would fill with water."
+  no_dough        | "You have no dough. Empty pots are filled again at the hut."
+  occupied        | "Your spade rings on a lid. There's a pot here already."
 }
 
 pub type Game {
   pub readonly shore: Shore,
   pub readonly place: Place,
   pub readonly notebook: Notebook = Notebook.new(),
+  // The pots that she carries.
+  pub readonly full_pots: Size = pot_count,
+  pub readonly empty_pots: Size = 0,
 }
 
 pub fn Game.new(seed: u32) -> Game {
@@ -49,6 +71,8 @@ pub fn Game.act(edit self, action: Action) -> Outcome {
   match action {
     :walk(direction) => @walk(direction)
     :probe => @probe()
+    :bury => @bury()
+    :dig => @dig()
     :write(words) => @write(words)
     :wait => @wait()
     :sleep => @sleep()
@@ -58,11 +82,13 @@ pub fn Game.act(edit self, action: Action) -> Outcome {
 fn Game.walk(edit self, direction: Direction) -> Outcome {
   next = grid.step(@place, direction) else fail Refusal.lava
   if @shore.land.is_lake(next) { fail Refusal.deep_water }
-  turns = if @shore.above_water(next) <= 0 { 2 } else { 1 }
+  turns = @slowed_by_water(next, 1)
   @need_time(turns)
   @pass(turns)
   @place = next
-  :walked
+  if next != @shore.land.hut or @empty_pots == 0 { return :walked }
+  @refill_pots()
+  :refilled
 }
 
 // The reading is taken once the thermometer has settled, and that's the time that she notes.
@@ -72,6 +98,53 @@ fn Game.probe(edit self) -> Outcome {
   found = @shore.heats[@place]
   @note(:reading(found))
   :probed(found)
+}
+
+// A pit that's already open saves her the digging.
+fn Game.bury(edit self) -> Outcome {
+  @need_diggable_ground()
+  if @shore.has_pot(@place) { fail Refusal.occupied }
+  if @full_pots == 0 { fail Refusal.no_dough }
+  turns = turns_to_fill + if @shore.pits.has(@place) { 0 } else { turns_to_dig }
+  @need_time(turns)
+
+  @shore.open_pit(@place)
+  @pass(turns)
+  @shore.fill_pit(@place)
+  @shore.bury(@place)
+  @full_pots -= 1
+  @note(:buried)
+  :buried
+}
+
+// The spade lifts a pot if there's one here. Otherwise it opens a pit, or fills one.
+fn Game.dig(edit self) -> Outcome {
+  if @shore.has_pot(@place) { return @lift() }
+  if @shore.pits.has(@place) {
+    @pass(turns_to_fill)
+    @shore.fill_pit(@place)
+    return :filled_pit
+  }
+
+  @need_diggable_ground()
+  @need_time(turns_to_dig)
+  @shore.open_pit(@place)
+  @pass(turns_to_dig)
+  :opened_pit
+}
+
+// This works under water too, so that a flood can spoil a loaf but never take its pot.
+fn Game.lift(edit self) -> Outcome {
+  turns = @slowed_by_water(@place, turns_to_dig)
+  @need_time(turns)
+
+  @shore.open_pit(@place)
+  @pass(turns)
+  @shore.fill_pit(@place)
+  pot = @shore.lift(@place)
+  @empty_pots += 1
+  @note(:lifted(pot.buried_at, Loaf.of(pot.temperatures)))
+  :lifted(pot)
 }
 
 fn Game.write(edit self, words: Str) -> Outcome {
@@ -90,7 +163,19 @@ fn Game.sleep(edit self) -> Outcome {
   morning = (clock.day_of(@now()) + 1) * clock.turns_per_day + dawn_hour * turns_per_hour
   @pass(min(morning, last_turn) - @now())
   @place = @shore.land.hut
+  @refill_pots()
   :slept
+}
+
+fn Game.refill_pots(edit self) { (@full_pots, @empty_pots) = (@full_pots + @empty_pots, 0) }
+
+fn Game.slowed_by_water(self, place: Place, turns: Int) -> Int {
+  if @shore.above_water(place) <= 0 { 2 * turns } else { turns }
+}
+
+fn Game.need_diggable_ground(self) {
+  if @place == @shore.land.hut { fail Refusal.hut_floor }
+  if @shore.above_water(@place) <= 0 { fail Refusal.flooded }
 }
 
 fn Game.note(edit self, take note: Note) {

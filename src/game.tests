@@ -48,3 +48,57 @@ test "there's no time to probe five minutes before the feast" {
   expect game.act(:probe) fails :no_time
   expect game.stamp() == "Sat 17:55"
 }
+
+// Leaves her at the last place before the lake, due north of the hut.
+fn Game.go_to_the_water(edit self) {
+  expect @play(List.filled(grid.rows, Action.walk(:north))) fails :deep_water
+}
+
+test "a lifted pot has the ground's heat from every turn, night and digging included" {
+  var game = Game.new(1)
+  game.play([:walk(:north), :walk(:north), :bury])
+  place = game.place
+
+  // A second shore is watched turn by turn, from 08:25 until she has dug for ten minutes.
+  var watched = copy game.shore, seen = List<Heat>()
+  while watched.now < clock.at(1, 7) + 4 {
+    if watched.now == clock.at(1, 7) + 2 { watched.open_pit(place) }
+    watched.pass_turn()
+    seen.push(watched.heats[place])
+  }
+
+  game.play([:sleep, :walk(:north), :walk(:north)])
+  expect game.act(:dig) == :lifted(Pot { place, buried_at: clock.at(0, 8) + 5, temperatures: seen })
+  expect game.shore.pots.is_empty() and game.shore.pits.is_empty()
+}
+
+test "she has four pots, one to a hole, and fills them again at the hut" {
+  var game = Game.new(1)
+  expect game.act(:bury) fails :hut_floor
+  for _ in 0..4 { game.play([:walk(:north), :bury]) }
+  expect game.act(:bury) fails :occupied
+  game.play([:dig])
+  expect game.act(:bury) fails :no_dough
+  game.play(List.filled(3, Action.walk(:south)))
+  expect game.act(:walk(:south)) == :refilled and (game.full_pots, game.empty_pots) == (1, 0)
+}
+
+test "digging where there's no pot opens a pit, which she can fill or bury in" {
+  var game = Game.new(1)
+  game.play([:walk(:north)])
+  expect game.act(:dig) == :opened_pit and game.shore.surface(game.place) == :pit
+  expect game.act(:dig) == :filled_pit and game.stamp() == "Mon 08:20"
+  game.play([:dig, :bury])
+  expect game.shore.pits.is_empty() and game.stamp() == "Mon 08:35"
+}
+
+test "a pot can be lifted from under the flood, but not buried there" {
+  var game = Game.new(1)
+  game.go_to_the_water()
+  game.play([:bury, :sleep, :sleep])
+  game.go_to_the_water()
+  expect game.shore.surface(game.place) == :flood
+  expect game.act(:dig) is :lifted(pot) and Loaf.of(pot.temperatures).is_soggy
+  expect game.act(:bury) fails :flooded
+  expect game.act(:dig) fails :flooded
+}

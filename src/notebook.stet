@@ -2,8 +2,9 @@
 import ./clock { Turn }
 import ./grid { Place }
 import ./heat { Heat }
+import ./loaf { Loaf }
 
-pub type Note = reading(Heat) | remark(Text)
+pub type Note = reading(Heat) | buried | lifted(since: Turn, Loaf) | remark(Text)
 
 pub data Entry { turn: Turn, place: Place, note: Note }
 
@@ -23,6 +24,8 @@ pub fn Notebook.readings_at(self, place: Place) -> List<(Turn, Heat)> {
 pub fn Entry.line(self) -> Text {
   what = match @note {
     :reading(found) => "thermometer {heat.text(found)}"
+    :buried => "buried a pot"
+    :lifted(since, loaf) => "cut a loaf after {clock.span(@turn - since)}: {loaf.summary()}"
     :remark(words) => "“{words}”"
   }
 

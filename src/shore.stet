@@ -1,4 +1,4 @@
-// The shore as time passes: its heat, its snow and the pits that she has dug.
+// The shore as time passes: its heat, its snow, and the pits and pots that she has left in it.
 import random
 import ./clock { Turn, first_turn, last_turn }
 import ./grid { Place }
@@ -14,6 +14,9 @@ const thin_snow = 20
 
 pub type Surface = lake | flood | pit | snow | slush | moss | birch | sand | earth
 
+// `temperatures` has one for each turn since the pot was buried.
+pub data Pot { place: Place, buried_at: Turn, temperatures: List<Heat> = [] }
+
 pub type Shore {
   pub readonly land: Land,
   pub readonly weather: Weather,
@@ -21,6 +24,7 @@ pub type Shore {
   pub readonly heats: List<Heat>,
   snow: List<Int>,
   pub readonly pits: List<Place> = [],
+  pub readonly pots: List<Pot> = [],
 } where heats.size == grid.size and snow.size == grid.size
 
 pub fn Shore.new(edit rng: random.Rng) -> Shore {
@@ -46,6 +50,7 @@ pub fn Shore.pass_turn(edit self) {
 
   @heats = List.filled_by(grid.size, place => @next_heat(place))
   @snow = List.filled_by(grid.size, place => @next_snow(place))
+  for edit pot in @pots { pot.temperatures.push(@heats[pot.place]) }
   @now += 1
 }
 
@@ -90,6 +95,15 @@ fn snow_that_can_lie(ground: Heat, thaw: Heat) -> Int {
 pub fn Shore.open_pit(edit self, place: Place) { @pits.push_unique(place) }
 
 pub fn Shore.fill_pit(edit self, place: Place) { @pits.retain(pit => pit != place) }
+
+pub fn Shore.has_pot(self, place: Place) -> Bool { @pots.any(pot => pot.place == place) }
+
+pub fn Shore.bury(edit self, place: Place) { @pots.push(Pot { place, buried_at: @now }) }
+
+pub fn Shore.lift(edit self, place: Place) -> Pot {
+  index = @pots.find_where(pot => pot.place == place) else panic("there's no pot there")
+  @pots.remove(index)
+}
 
 // In millimeters. It's 0 or less where the ground is under water.
 pub fn Shore.above_water(self, place: Place) -> Int {

@@ -24,6 +24,8 @@ const action_keys: List<(Key, Action)> = [
   (:char('h'), :walk(:west)),
   (:char('l'), :walk(:east)),
   (:char('p'), :probe),
+  (:char('b'), :bury),
+  (:char('d'), :dig),
   (:char('w'), :wait),
   (:char('z'), :sleep),
 ]
@@ -59,7 +61,10 @@ fn shore_page(edit app: App) {
     ui.text(app.message, style: if app.is_refusal { paint.warning } else { Style {} })
   })
 
-  ui.label("arrows walk  p probe  w wait  z sleep  n notes  q quit", style: paint.faint)
+  ui.label(
+    "arrows walk  p probe  b bury  d dig  w wait  z sleep  n notes  q quit",
+    style: paint.faint,
+  )
 
   for (key, action) in action_keys {
     if ui.is_pressed(key) { app.act(action) }

@@ -55,3 +55,9 @@ test "she can write a line of her own, whose letters aren't taken for commands" 
   expect screen_after("nw  \r").contains("still blank")
   expect screen_after("nwhi\rnk").contains("Mon 08:05")
 }
+
+test "a pot is baked overnight, and the notebook says where and how it went" {
+  screen = screen_after("kkbzkkdn")
+  expect screen.contains("Mon 08:25  L15  buried a pot")
+  expect screen.contains("Tue 07:20  L15  cut a loaf after 22h55: raw")
+}
