@@ -36,10 +36,12 @@ fn tell(outcome: Outcome) -> Text {
     :walked => ""
     :probed(found) => "The thermometer settles at {heat.text(found)}. {opinion(found)}"
     :refilled => "You fill your empty pots with rye dough."
-    :buried => "You lower the pot, and shovel the ground back over it."
+    :buried => "You lower the pot, and shovel the ground back over it. Mark it with s."
     :lifted(pot) => "You cut the loaf: {Loaf.of(pot.temperatures).summary()}."
     :opened_pit => "There's no pot here. The open pit will cool the ground around it; d fills it."
     :filled_pit => "You fill the pit, and tread it down."
+    :set_stone => "You stand a stone on end."
+    :took_stone => "You tip the stone over."
     :wrote => ""
     :waited => "You stamp your feet and watch the steam."
     :slept => "You wake in the hut."

@@ -16,7 +16,7 @@ const turns_to_fill = 1
 
 pub const pot_count = 4
 
-pub type Action = walk(Direction) | probe | bury | dig | write(Text) | wait | sleep
+pub type Action = walk(Direction) | probe | bury | dig | mark | write(Text) | wait | sleep
 
 // What came of an action, for the screen to tell.
 pub type Outcome =
@@ -27,6 +27,8 @@ pub type Outcome =
   | lifted(Pot)
   | opened_pit
   | filled_pit
+  | set_stone
+  | took_stone
   | wrote
   | waited
   | slept
@@ -47,6 +49,7 @@ pub type Game {
   pub readonly shore: Shore,
   pub readonly place: Place,
   pub readonly notebook: Notebook = Notebook.new(),
+  pub readonly stones: List<Place> = [],
   // The pots that she carries.
   pub readonly full_pots: Size = pot_count,
   pub readonly empty_pots: Size = 0,
@@ -73,6 +76,7 @@ pub fn Game.act(edit self, action: Action) -> Outcome {
     :probe => @probe()
     :bury => @bury()
     :dig => @dig()
+    :mark => @mark()
     :write(words) => @write(words)
     :wait => @wait()
     :sleep => @sleep()
@@ -143,9 +147,24 @@ fn Game.lift(edit self) -> Outcome {
   @shore.fill_pit(@place)
   pot = @shore.lift(@place)
   @empty_pots += 1
+  @remove_stone()
   @note(:lifted(pot.buried_at, Loaf.of(pot.temperatures)))
   :lifted(pot)
 }
+
+// She sets a stone here, or takes away the one that's here. Neither takes any time.
+fn Game.mark(edit self) -> Outcome {
+  if @stones.has(@place) {
+    @remove_stone()
+    return :took_stone
+  }
+
+  if @place == @shore.land.hut { fail Refusal.hut_floor }
+  @stones.push(@place)
+  :set_stone
+}
+
+fn Game.remove_stone(edit self) { @stones.retain(stone => stone != @place) }
 
 fn Game.write(edit self, words: Str) -> Outcome {
   @note(:remark(words))

@@ -59,6 +59,10 @@ fn ruler_style(is_hers: Bool) -> Style {
 fn tile_at(game: Game, place: Place, shows_readings: Bool, beat: Int) -> Tile {
   if place == game.place { return token("@ ", ink: 0xffffff, ground: 0xc2272d) }
   if place == game.shore.land.hut { return token(`/\`, ink: 0xffd98a, ground: 0x2f4a26) }
+  if game.stones.has(place) and game.shore.above_water(place) > 0 {
+    return token("▲ ", ink: 0xffffff, ground: 0x6b4fa0)
+  }
+
   if shows_readings and game.notebook.readings_at(place).last() is some((turn, found)) {
     return reading_tile(found, is_fresh: game.now() - turn <= fresh_turns)
   }

@@ -9,6 +9,7 @@ import ./heat
 import ./map
 import ./paint
 import ./shore { Surface }
+import ./sidebar
 
 const columns = 80
 const rows = 24
@@ -26,6 +27,7 @@ const action_keys: List<(Key, Action)> = [
   (:char('p'), :probe),
   (:char('b'), :bury),
   (:char('d'), :dig),
+  (:char('s'), :mark),
   (:char('w'), :wait),
   (:char('z'), :sleep),
 ]
@@ -52,8 +54,12 @@ fn shore_page(edit app: App) {
   beats = ui.elapsed().ms() / beat.ms()
 
   ui.label(" {headline(app.game)}", style: Style { bold: true })
-  ui.canvas(width: :fixed(map.width), height: :fixed(map.height), (edit frame) => {
-    map.draw(edit frame, app.game, app.shows_readings, beats)
+  ui.row(height: :fixed(map.height), gap: 1, () => {
+    ui.canvas(width: :fixed(map.width), height: :fixed(map.height), (edit frame) => {
+      map.draw(edit frame, app.game, app.shows_readings, beats)
+    })
+
+    sidebar.show(app.game)
   })
 
   ui.label(underfoot(app.game), style: Style { color: :cyan })
@@ -62,7 +68,7 @@ fn shore_page(edit app: App) {
   })
 
   ui.label(
-    "arrows walk  p probe  b bury  d dig  w wait  z sleep  n notes  q quit",
+    "arrows walk  p probe  b bury  d dig  s stone  w wait  z sleep  n notes  q quit",
     style: paint.faint,
   )
 
@@ -109,6 +115,7 @@ fn underfoot(game: Game) -> Text {
   (shore, place) = (game.shore, game.place)
   what = if place == shore.land.hut { "your hut" } else { surface_name(shore.surface(place)) }
   steam = if shore.is_steaming(place) { ", steaming" } else { "" }
+  stone = if game.stones.has(place) { ", a stone" } else { "" }
   above = shore.above_water(place)
   level = if above > 0 { "{above / 10} cm above the lake" } else { "{-above / 10} cm deep" }
   reading = if game.notebook.readings_at(place).last() is some((turn, found)) {
@@ -117,7 +124,7 @@ fn underfoot(game: Game) -> Text {
     ""
   }
 
-  "{grid.name(place)}: {what}{steam}, {level}.{reading}"
+  "{grid.name(place)}: {what}{steam}{stone}, {level}.{reading}"
 }
 
 table surface_name(surface: Surface) -> Str {

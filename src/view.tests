@@ -61,3 +61,23 @@ test "a pot is baked overnight, and the notebook says where and how it went" {
   expect screen.contains("Mon 08:25  L15  buried a pot")
   expect screen.contains("Tue 07:20  L15  cut a loaf after 22h55: raw")
 }
+
+test "the map shows a stone, but never the pot under it" {
+  expect not screen_after("kkbk").contains("▲") and screen_after("kkbk").contains("1 unmarked")
+  expect screen_after("kkbsk").count("▲") == 2 and screen_after("kkbsk").contains("L15 down 0h05")
+  expect not screen_after("kkbssk").contains("▲")
+}
+
+test "lifting a pot takes its stone away" {
+  var player = Player.new()
+  expect player.press("kkbs").contains("a stone")
+  _ = player.press("d")
+  expect player.app.game.stones.is_empty()
+}
+
+test "the forecast warns of the flood that hides a stone on the beach" {
+  var player = Player.new()
+  screen = player.press("k".repeat(grid.rows) + "sz")
+  expect screen.contains("▲") and screen.contains("Rain 6 h, lake +20 cm")
+  expect not player.press("z").contains("▲") and player.app.game.stones.size == 1
+}
