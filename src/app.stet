@@ -1,7 +1,6 @@
 // The state of the interface: the game, and what she's being told.
 import ./game { Action, Game, Outcome }
 import ./heat { Heat, degree }
-import ./loaf { Loaf }
 
 pub type Page = shore | notebook | writing
 
@@ -37,7 +36,9 @@ fn tell(outcome: Outcome) -> Text {
     :probed(found) => "The thermometer settles at {heat.text(found)}. {opinion(found)}"
     :refilled => "You fill your empty pots with rye dough."
     :buried => "You lower the pot, and shovel the ground back over it. Mark it with s."
-    :lifted(pot) => "You cut the loaf: {Loaf.of(pot.temperatures).summary()}."
+    :lifted => ""
+    :kept(loaf) if loaf.is_edible() => "You eat it warm, standing in the steam."
+    :kept(_) => "The ravens will have it, if they're hungry enough."
     :opened_pit => "There's no pot here. The open pit will cool the ground around it; d fills it."
     :filled_pit => "You fill the pit, and tread it down."
     :set_stone => "You stand a stone on end."

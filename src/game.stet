@@ -16,7 +16,7 @@ const turns_to_fill = 1
 
 pub const pot_count = 4
 
-pub type Action = walk(Direction) | probe | bury | dig | mark | write(Text) | wait | sleep
+pub type Action = walk(Direction) | probe | bury | dig | mark | keep | write(Text) | wait | sleep
 
 // What came of an action, for the screen to tell.
 pub type Outcome =
@@ -24,9 +24,10 @@ pub type Outcome =
   | refilled
   | probed(Heat)
   | buried
-  | lifted(Pot)
+  | lifted
   | opened_pit
   | filled_pit
+  | kept(Loaf)
   | set_stone
   | took_stone
   | wrote
@@ -43,6 +44,8 @@ pub table Refusal | message: Str {
   flooded         | "The hole would fill with water."
   no_dough        | "You have no dough. Empty pots are filled again at the hut."
   occupied        | "Your spade rings on a lid. There's a pot here already."
+  hands_full      | "Decide what to do with the loaf first."
+  no_loaf         | "You have no loaf."
 }
 
 pub type Game {
@@ -50,6 +53,8 @@ pub type Game {
   pub readonly place: Place,
   pub readonly notebook: Notebook = Notebook.new(),
   pub readonly stones: List<Place> = [],
+  // The pot that she has just lifted, until she has decided what to do with its loaf.
+  pub readonly on_board: Pot? = none,
   // The pots that she carries.
   pub readonly full_pots: Size = pot_count,
   pub readonly empty_pots: Size = 0,
@@ -65,18 +70,23 @@ pub fn Game.now(self) -> Turn { @shore.now }
 
 pub fn Game.is_dark(self) -> Bool { not (dawn_hour <= clock.hour_of(@now()) < dusk_hour) }
 
-pub fn Game.is_over(self) -> Bool { @now() == last_turn }
+pub fn Game.is_over(self) -> Bool { @now() == last_turn and @on_board is none }
 
 // Fails with a Refusal, and changes nothing, if she can't do that now.
 pub fn Game.act(edit self, action: Action) -> Outcome {
   if @is_over() { fail Refusal.week_is_over }
-  if @is_dark() and action is not :sleep | :write(_) { fail Refusal.dark }
+  if action is not :keep | :write(_) {
+    if @on_board is not none { fail Refusal.hands_full }
+    if @is_dark() and action is not :sleep { fail Refusal.dark }
+  }
+
   match action {
     :walk(direction) => @walk(direction)
     :probe => @probe()
     :bury => @bury()
     :dig => @dig()
     :mark => @mark()
+    :keep => @keep()
     :write(words) => @write(words)
     :wait => @wait()
     :sleep => @sleep()
@@ -149,7 +159,13 @@ fn Game.lift(edit self) -> Outcome {
   @empty_pots += 1
   @remove_stone()
   @note(:lifted(pot.buried_at, Loaf.of(pot.temperatures)))
-  :lifted(pot)
+  @on_board = pot
+  :lifted
+}
+
+fn Game.keep(edit self) -> Outcome {
+  pot = @on_board.take() else fail Refusal.no_loaf
+  :kept(Loaf.of(pot.temperatures))
 }
 
 // She sets a stone here, or takes away the one that's here. Neither takes any time.

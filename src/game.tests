@@ -68,7 +68,8 @@ test "a lifted pot has the ground's heat from every turn, night and digging incl
   }
 
   game.play([:sleep, :walk(:north), :walk(:north)])
-  expect game.act(:dig) == :lifted(Pot { place, buried_at: clock.at(0, 8) + 5, temperatures: seen })
+  expect game.act(:dig) == :lifted
+  expect game.on_board == Pot { place, buried_at: clock.at(0, 8) + 5, temperatures: seen }
   expect game.shore.pots.is_empty() and game.shore.pits.is_empty()
 }
 
@@ -78,6 +79,8 @@ test "she has four pots, one to a hole, and fills them again at the hut" {
   for _ in 0..4 { game.play([:walk(:north), :bury]) }
   expect game.act(:bury) fails :occupied
   game.play([:dig])
+  expect game.act(:bury) fails :hands_full
+  game.play([:keep])
   expect game.act(:bury) fails :no_dough
   game.play(List.filled(3, Action.walk(:south)))
   expect game.act(:walk(:south)) == :refilled and (game.full_pots, game.empty_pots) == (1, 0)
@@ -98,7 +101,8 @@ test "a pot can be lifted from under the flood, but not buried there" {
   game.play([:bury, :sleep, :sleep])
   game.go_to_the_water()
   expect game.shore.surface(game.place) == :flood
-  expect game.act(:dig) is :lifted(pot) and Loaf.of(pot.temperatures).is_soggy
+  expect game.act(:dig) == :lifted
+  expect game.act(:keep) is :kept(cut) and cut.is_soggy
   expect game.act(:bury) fails :flooded
   expect game.act(:dig) fails :flooded
 }

@@ -2,13 +2,14 @@
 import extra/term_ui as ui
 import extra/tui { Key, Style }
 import ./app { App }
+import ./board
 import ./clock
 import ./game { Action, Game }
 import ./grid
 import ./heat
 import ./map
 import ./paint
-import ./shore { Surface }
+import ./shore { Pot, Surface }
 import ./sidebar
 
 const columns = 80
@@ -41,7 +42,11 @@ pub fn show(edit app: App) {
     } else {
       padding = ((width - columns) / 2, (height - rows) / 2)
       ui.column(height: :fill, padding: padding, () => match app.page {
-        :shore => shore_page(edit app)
+        :shore => if app.game.on_board is some(pot) {
+          board_page(edit app, pot)
+        } else {
+          shore_page(edit app)
+        }
         :notebook | :writing => notebook_page(edit app)
       })
     }
@@ -79,6 +84,13 @@ fn shore_page(edit app: App) {
   if ui.is_pressed(:char('n')) { app.page = :notebook }
   if ui.is_pressed(:char('t')) { app.shows_readings = not app.shows_readings }
   if ui.is_pressed(:char('q')) { ui.quit() }
+}
+
+fn board_page(edit app: App, pot: Pot) {
+  board.show(pot)
+  ui.spacer()
+  ui.label("x keep it", style: paint.faint)
+  if ui.is_pressed(:char('x')) { app.act(:keep) }
 }
 
 fn notebook_page(edit app: App) {

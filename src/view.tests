@@ -57,7 +57,7 @@ test "she can write a line of her own, whose letters aren't taken for commands" 
 }
 
 test "a pot is baked overnight, and the notebook says where and how it went" {
-  screen = screen_after("kkbzkkdn")
+  screen = screen_after("kkbzkkdxn")
   expect screen.contains("Mon 08:25  L15  buried a pot")
   expect screen.contains("Tue 07:20  L15  cut a loaf after 22h55: raw")
 }
@@ -80,4 +80,9 @@ test "the forecast warns of the flood that hides a stone on the beach" {
   screen = player.press("k".repeat(grid.rows) + "sz")
   expect screen.contains("▲") and screen.contains("Rain 6 h, lake +20 cm")
   expect not player.press("z").contains("▲") and player.app.game.stones.size == 1
+}
+
+test "a lifted loaf is cut, and stays on the board until she decides" {
+  expect screen_after("kkbdkz").contains("THE LOAF FROM L15: raw")
+  expect screen_after("kkbdkzx").contains("Mon 08:35") and screen_after("kkbdx").contains("ravens")
 }

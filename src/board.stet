@@ -1,0 +1,135 @@
+// The cutting board: a picture of the cut loaf, and a chart of the heat that made it.
+import extra/term_ui as ui
+import extra/tui { Frame, Style }
+import ./clock
+import ./grid
+import ./heat { Heat, degree }
+import ./loaf { Crumb, Loaf }
+import ./paint { rgb }
+import ./shore { Pot }
+
+const loaf_columns = 26
+const chart_columns = 44
+const chart_rows = 8
+const degrees_per_row = 15
+
+const bars: [Str; 9] = [" ", "▁", "▂", "▃", "▄", "▅", "▆", "▇", "█"]
+
+// `rows` is how high it has risen.
+type Look { color: Int, rows: Int, words: Str }
+
+table look_of(crumb: Crumb) -> Look {
+  :raw    => Look { color: 0xcfc6ae, rows: 4, words: "It's still dough, and it follows the knife out." }
+  :gummy  => Look { color: 0xcdb584, rows: 5, words: "The edge has set, but the middle is gray paste." }
+  :golden => Look { color: 0xd9a24e, rows: 8, words: "A golden, springy crumb that smells of grain." }
+  :brown  => Look { color: 0x9c5f2c, rows: 8, words: "A moist brown crumb that asks for cold butter." }
+  :dark   => Look { color: 0x62371d, rows: 8, words: "Dark as a peat bank, dense, and tasting of treacle." }
+  :brick  => Look { color: 0x443a35, rows: 6, words: "It has baked to a brick. The knife skids off." }
+}
+
+pub fn show(pot: Pot) {
+  loaf = Loaf.of(pot.temperatures)
+  ui.label("THE LOAF FROM {grid.name(pot.place)}: {loaf.summary()}", style: paint.heading)
+  ui.label("")
+  ui.row(height: :fixed(chart_rows + 1), gap: 2, padding: (1, 0), () => {
+    ui.canvas(width: :fixed(loaf_columns), (edit frame) => draw_loaf(edit frame, loaf))
+    ui.canvas((edit frame) => draw_chart(edit frame, pot))
+  })
+
+  ui.label("")
+  ui.label(figures(pot, loaf), style: Style { color: :cyan })
+  ui.text(tasting_notes(loaf))
+}
+
+// A pot takes time to dig up, so it has some temperatures.
+fn figures(pot: Pot, loaf: Loaf) -> Text {
+  low = pot.temperatures.min() else panic("the pot has no temperatures")
+  high = pot.temperatures.max() else panic("the pot has no temperatures")
+  time = clock.span(pot.temperatures.size)
+  "{time} in the ground, between {heat.text(low)} and {heat.text(high)}. Baking: {loaf.baking}."
+}
+
+fn tasting_notes(loaf: Loaf) -> Text {
+  var notes: Text = look_of(loaf.crumb).words
+  if loaf.crust == :burnt {
+    notes.add(" The crust is charcoal, and the smoke has gone right through.")
+  }
+
+  if loaf.crust == :crusty and loaf.is_edible() { notes.add(" The crust crackles.") }
+  if loaf.is_sweet and loaf.is_edible() { notes.add(" Slow heat has made it sweet as malt.") }
+  if loaf.is_soggy and loaf.crumb != :raw { notes.add(" It went cold, and its foot is soggy.") }
+  notes
+}
+
+fn draw_loaf(edit frame: Frame, loaf: Loaf) {
+  look = look_of(loaf.crumb)
+  crumb = rgb(look.color)
+  (char, glyph) = match loaf.crust {
+    :soft => (25, "▒")
+    :crusty => (55, "█")
+    :burnt => (92, "▓")
+  }
+
+  crust = Style { color: crumb.toward(rgb(0x241008), char).color(), background: crumb.color() }
+  top = chart_rows - look.rows
+  frame.put(4, top, "▄".repeat(loaf_columns - 8), Style { color: crust.color })
+  for row in top + 1..chart_rows {
+    inset = if row == top + 1 { 2 } else { 1 }
+    frame.put(inset, row, glyph.repeat(loaf_columns - 2 * inset), crust)
+    if row > top + 1 {
+      for column in 3..loaf_columns - 3 { draw_crumb(edit frame, loaf, column, row) }
+    }
+  }
+
+  frame.put(0, chart_rows, "▀".repeat(loaf_columns), Style { color: rgb(0xb08d57).color() })
+}
+
+fn draw_crumb(edit frame: Frame, loaf: Loaf, column: Int, row: Int) {
+  crumb = rgb(look_of(loaf.crumb).color)
+  is_paste = loaf.crumb == :raw or (loaf.crumb == :gummy and (column - loaf_columns / 2).abs() < 6)
+  is_wet = is_paste or (loaf.is_soggy and row >= chart_rows - 2)
+  ground = if is_wet { crumb.toward(rgb(0x8e9496), 45) } else { crumb }
+  glyph = match (column * column * 7 + row * row * 13 + column * row) % 11 {
+    0..=2 if is_wet => "~"
+    _ if is_wet => " "
+    0 if loaf.crumb == :brick => "/"
+    0 => "o"
+    1 | 4 => "·"
+    else => " "
+  }
+
+  ink = ground.toward(rgb(0x000000), 40)
+  frame.put(column, row, glyph, Style { color: ink.color(), background: ground.color() })
+}
+
+fn draw_chart(edit frame: Frame, pot: Pot) {
+  left = 5
+  for row in 0..chart_rows by 2 {
+    frame.put(0, row, "{(chart_rows - row) * degrees_per_row}°".pad_start(left - 1), paint.faint)
+  }
+
+  for column in 0..chart_columns {
+    degrees = column_mean(pot.temperatures, column) / degree
+    eighths = degrees * 8 / degrees_per_row
+    for level in 0..chart_rows {
+      bar = bars[(eighths - 8 * level).clamp(0, 8)]
+      frame.put(left + column, chart_rows - 1 - level, bar, Style {
+        color: paint.of_heat(degrees).color(),
+      })
+    }
+  }
+
+  lifted = clock.stamp(pot.buried_at + pot.temperatures.size)
+  frame.put(left, chart_rows, clock.stamp(pot.buried_at), paint.faint)
+  frame.put(left + chart_columns - lifted.size, chart_rows, lifted, paint.faint)
+}
+
+// A short bake is stretched across the chart, and a long one is averaged.
+fn column_mean(temperatures: [Heat], column: Int) -> Int {
+  from = column * temperatures.size / chart_columns
+  to = max((column + 1) * temperatures.size / chart_columns, from + 1)
+  temperatures[from..to].sum() / (to - from)
+}
+
+expect column_mean([10, 20], 0) == 10 and column_mean([10, 20], chart_columns - 1) == 20
+expect column_mean(List.filled_by(2 * chart_columns, turn => Heat(100 * turn)), 3) == 650
