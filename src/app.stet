@@ -1,6 +1,8 @@
 // The state of the interface: the game, and what she's being told.
+import ./clock { Turn }
 import ./game { Action, Game, Outcome }
 import ./heat { Heat, degree }
+import ./orders { Order, Stars }
 
 pub type Page = shore | notebook | writing
 
@@ -16,12 +18,24 @@ pub type App {
 pub fn App.new(seed: u32) -> App { App { game: Game.new(seed) } }
 
 pub fn App.act(edit self, action: Action) {
+  before = @game.now()
   outcome = @game.act(action) catch refusal {
     (@message, @is_refusal) = (refusal.message, true)
     return
   }
 
   (@message, @is_refusal) = (tell(outcome), false)
+  for order in @game.orders.all {
+    if news_of(order, before, @game.now()) is some(news) { @message = "{@message} {news}".trim() }
+  }
+}
+
+fn news_of(order: Order, before: Turn, now: Turn) -> Text? {
+  match (order.is_open(before), order.is_open(now)) {
+    (false, true) => "{order.customer} orders a {order.wish.words()} loaf."
+    (true, false) if order.stars is none => "{order.customer} has given up waiting."
+    else => none
+  }
 }
 
 pub fn App.finish_writing(edit self) {
@@ -37,6 +51,7 @@ fn tell(outcome: Outcome) -> Text {
     :refilled => "You fill your empty pots with rye dough."
     :buried => "You lower the pot, and shovel the ground back over it. Mark it with s."
     :lifted => ""
+    :gave(order, stars) => "{orders.stars_text(stars)} {order.customer} {thanks(stars)}"
     :kept(loaf) if loaf.is_edible() => "You eat it warm, standing in the steam."
     :kept(_) => "The ravens will have it, if they're hungry enough."
     :opened_pit => "There's no pot here. The open pit will cool the ground around it; d fills it."
@@ -58,4 +73,10 @@ fn opinion(found: Heat) -> Str {
     85..=99 => "A fine oven."
     else => "Fierce enough to scorch."
   }
+}
+
+table thanks(stars: Stars) -> Str {
+  3    => "eats a slice with closed eyes, and says it's just like Grandmother's."
+  2    => "says it's good bread, if not quite what was asked for."
+  else => "takes it politely, and reaches for a lot of butter."
 }

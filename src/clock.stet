@@ -19,10 +19,12 @@ pub fn day_of(turn: Turn) -> Int { turn / turns_per_day }
 
 pub fn hour_of(turn: Turn) -> Int { turn % turns_per_day / turns_per_hour }
 
+pub fn day_name(turn: Turn) -> Str { day_names[day_of(turn)] }
+
 // As in "Tue 14:05".
 pub fn stamp(turn: Turn) -> Text {
   minute = turn % turns_per_hour * minutes_per_turn
-  "{day_names[day_of(turn)]} {hour_of(turn).zero_pad(2)}:{minute.zero_pad(2)}"
+  "{day_name(turn)} {hour_of(turn).zero_pad(2)}:{minute.zero_pad(2)}"
 }
 
 // As in "3h05".

@@ -5,6 +5,7 @@ import ./grid { Direction, Place }
 import ./heat { Heat }
 import ./loaf { Loaf }
 import ./notebook { Entry, Note, Notebook }
+import ./orders { Order, Orders, Stars }
 import ./shore { Pot, Shore }
 
 const dawn_hour = 7
@@ -16,7 +17,17 @@ const turns_to_fill = 1
 
 pub const pot_count = 4
 
-pub type Action = walk(Direction) | probe | bury | dig | mark | keep | write(Text) | wait | sleep
+pub type Action =
+  | walk(Direction)
+  | probe
+  | bury
+  | dig
+  | mark
+  | give(order: Int)
+  | keep
+  | write(Text)
+  | wait
+  | sleep
 
 // What came of an action, for the screen to tell.
 pub type Outcome =
@@ -27,6 +38,7 @@ pub type Outcome =
   | lifted
   | opened_pit
   | filled_pit
+  | gave(Order, Stars)
   | kept(Loaf)
   | set_stone
   | took_stone
@@ -46,10 +58,13 @@ pub table Refusal | message: Str {
   occupied        | "Your spade rings on a lid. There's a pot here already."
   hands_full      | "Decide what to do with the loaf first."
   no_loaf         | "You have no loaf."
+  not_open        | "Nobody is waiting for that order."
+  inedible        | "Nobody would thank you for that loaf."
 }
 
 pub type Game {
   pub readonly shore: Shore,
+  pub readonly orders: Orders,
   pub readonly place: Place,
   pub readonly notebook: Notebook = Notebook.new(),
   pub readonly stones: List<Place> = [],
@@ -63,19 +78,21 @@ pub type Game {
 pub fn Game.new(seed: u32) -> Game {
   var rng = random.new(seed)
   shore = Shore.new(edit rng)
-  Game { place: shore.land.hut, shore }
+  Game { place: shore.land.hut, shore, orders: Orders.new(edit rng) }
 }
 
 pub fn Game.now(self) -> Turn { @shore.now }
 
 pub fn Game.is_dark(self) -> Bool { not (dawn_hour <= clock.hour_of(@now()) < dusk_hour) }
 
-pub fn Game.is_over(self) -> Bool { @now() == last_turn and @on_board is none }
+pub fn Game.is_over(self) -> Bool {
+  @on_board is none and (@now() == last_turn or @orders.are_settled(@now()))
+}
 
 // Fails with a Refusal, and changes nothing, if she can't do that now.
 pub fn Game.act(edit self, action: Action) -> Outcome {
   if @is_over() { fail Refusal.week_is_over }
-  if action is not :keep | :write(_) {
+  if action is not :give(_) | :keep | :write(_) {
     if @on_board is not none { fail Refusal.hands_full }
     if @is_dark() and action is not :sleep { fail Refusal.dark }
   }
@@ -86,6 +103,7 @@ pub fn Game.act(edit self, action: Action) -> Outcome {
     :bury => @bury()
     :dig => @dig()
     :mark => @mark()
+    :give(index) => @give(index)
     :keep => @keep()
     :write(words) => @write(words)
     :wait => @wait()
@@ -161,6 +179,19 @@ fn Game.lift(edit self) -> Outcome {
   @note(:lifted(pot.buried_at, Loaf.of(pot.temperatures)))
   @on_board = pot
   :lifted
+}
+
+fn Game.give(edit self, index: Int) -> Outcome {
+  pot = @on_board else fail Refusal.no_loaf
+  stars = @orders.fill(index, Loaf.of(pot.temperatures), @now()) catch rejection {
+    fail match rejection {
+      :not_open => Refusal.not_open
+      :inedible => Refusal.inedible
+    }
+  }
+
+  @on_board = none
+  :gave(@orders.all[index], stars)
 }
 
 fn Game.keep(edit self) -> Outcome {

@@ -4,6 +4,7 @@ import extra/tui { Run, Style }
 import ./clock { last_turn, turns_per_hour }
 import ./game { Game }
 import ./grid
+import ./orders { Order }
 import ./paint
 import ./weather { Hour, Sky }
 
@@ -19,10 +20,27 @@ table mark_of(sky: Sky) -> Run {
 
 pub fn show(game: Game) {
   ui.column(width: :fill, () => {
+    open_orders(game)
+    ui.label("")
     forecast(game)
     ui.label("")
     pots(game)
   })
+}
+
+fn open_orders(game: Game) {
+  ui.label("ORDERS, due at {orders.due_hour}:00", style: paint.heading)
+  open = game.orders.open(game.now())
+  if open.is_empty() { ui.label("Nobody is waiting.", style: paint.faint) }
+  for index in open {
+    order = game.orders.all[index]
+    is_due_today = clock.day_of(order.due) == clock.day_of(game.now())
+    ui.label(order_line(order), style: if is_due_today { paint.warning } else { Style {} })
+  }
+}
+
+pub fn order_line(order: Order) -> Text {
+  "{order.customer.pad_end(5)} {order.wish.words().pad_end(13)} {clock.day_name(order.due)}"
 }
 
 // The forecast is always right. It has a mark for each hour, beginning with this one.

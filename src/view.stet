@@ -7,7 +7,9 @@ import ./clock
 import ./game { Action, Game }
 import ./grid
 import ./heat
+import ./loaf { Loaf }
 import ./map
+import ./orders
 import ./paint
 import ./shore { Pot, Surface }
 import ./sidebar
@@ -89,7 +91,20 @@ fn shore_page(edit app: App) {
 fn board_page(edit app: App, pot: Pot) {
   board.show(pot)
   ui.spacer()
-  ui.label("x keep it", style: paint.faint)
+  loaf = Loaf.of(pot.temperatures)
+  var chosen: Size? = none
+  for position, index in app.game.orders.open(app.game.now()) {
+    order = app.game.orders.all[index]
+    if order.wish.stars_for(loaf) is some(stars) {
+      ui.label(
+        " {position + 1}  give it to {sidebar.order_line(order)}  {orders.stars_text(stars)}"
+      )
+      if ui.is_pressed(:char(Char(u8(Int('1') + position)))) { chosen = index }
+    }
+  }
+
+  ui.label(if loaf.is_edible() { " x  eat it yourself" } else { " x  leave it for the ravens" })
+  if chosen is some(index) { app.act(:give(index)) }
   if ui.is_pressed(:char('x')) { app.act(:keep) }
 }
 
@@ -120,7 +135,7 @@ fn is_closed_by(key: Char) -> Bool {
 
 fn headline(game: Game) -> Text {
   hour = game.shore.weather.at(game.now())
-  "{clock.stamp(game.now())}   {hour.sky.title}, {hour.air}°"
+  "{clock.stamp(game.now())}   {hour.sky.title}, {hour.air}°   ★ {game.orders.stars()}"
 }
 
 fn underfoot(game: Game) -> Text {

@@ -86,3 +86,24 @@ test "a lifted loaf is cut, and stays on the board until she decides" {
   expect screen_after("kkbdkz").contains("THE LOAF FROM L15: raw")
   expect screen_after("kkbdkzx").contains("Mon 08:35") and screen_after("kkbdx").contains("ravens")
 }
+
+// From the hut to Q11, where a channel comes near the surface.
+const to_the_oven = "lllllkkkkkk"
+
+test "a loaf that's baked overnight fills an order" {
+  var player = Player.new()
+  expect player.press("{to_the_oven}wwwwwwwwwwwbsz").contains("You wake in the hut. ")
+  screen = player.press("{to_the_oven}d")
+  expect screen.contains("Q11: golden") and screen.contains("★★★")
+  expect player.press("1").contains("Grandmother") and player.app.game.orders.stars() == 3
+  expect player.app.game.orders.open(player.app.game.now()) == [1, 2, 3, 4]
+}
+
+test "a raw loaf isn't offered to anyone" {
+  expect not screen_after("kkbd").contains("give it") and screen_after("kkbd1").contains("THE LOAF")
+}
+
+test "each morning brings news of the orders" {
+  expect screen_after("z").count("orders a") == 2
+  expect screen_after("zz").replace("\n", " ").count("given up") == 2
+}
