@@ -4,13 +4,19 @@ import ./game { Action, Game, Outcome }
 import ./heat { Heat, degree }
 import ./orders { Order, Stars }
 
-pub type Page = shore | notebook | writing
+const evening_hour = 18
+
+pub type Page = help | shore | notebook | writing
+
+// Neither of these can be undone, so she's asked first.
+pub type Question = quit | sleep_early
 
 pub type App {
   pub readonly game: Game,
   pub readonly message: Text = "The shore steams in the frost. Somewhere under it is an oven.",
   pub readonly is_refusal: Bool = false,
-  pub page: Page = :shore,
+  pub page: Page = :help,
+  pub question: Question? = none,
   pub draft: Text = "",
   pub shows_readings: Bool = true,
 }
@@ -36,6 +42,10 @@ fn news_of(order: Order, before: Turn, now: Turn) -> Text? {
     (true, false) if order.stars is none => "{order.customer} has given up waiting."
     else => none
   }
+}
+
+pub fn App.go_to_bed(edit self) {
+  if clock.hour_of(@game.now()) < evening_hour { @question = :sleep_early } else { @act(:sleep) }
 }
 
 pub fn App.finish_writing(edit self) {

@@ -4,7 +4,7 @@ import ./heat { Heat, degree }
 
 // Baking and scorching are counted in degree-hours: an hour at 90° is 30 of baking.
 const degree_hour = degree * turns_per_hour
-const bakes_above = 60 * degree
+pub const bakes_above = 60 * degree
 const scorches_above = 100 * degree
 
 // Rye turns to malt while it bakes slowly.

@@ -1,12 +1,13 @@
 // What the screen shows, and what each key does.
 import extra/term_ui as ui
 import extra/tui { Key, Style }
-import ./app { App }
+import ./app { App, Question }
 import ./board
 import ./clock
 import ./game { Action, Game }
 import ./grid
 import ./heat
+import ./help
 import ./loaf { Loaf }
 import ./map
 import ./orders
@@ -32,7 +33,6 @@ const action_keys: List<(Key, Action)> = [
   (:char('d'), :dig),
   (:char('s'), :mark),
   (:char('w'), :wait),
-  (:char('z'), :sleep),
 ]
 
 // This runs again after every key or timer, so change the state only inside a handler.
@@ -49,10 +49,40 @@ pub fn show(edit app: App) {
         } else {
           shore_page(edit app)
         }
+        :help => help_page(edit app)
         :notebook | :writing => notebook_page(edit app)
       })
+
+      if app.question is some(question) { ask(edit app, question) }
     }
   })
+}
+
+fn ask(edit app: App, question: Question) {
+  title = match question {
+    :quit => "Leave the shore? The week isn't saved."
+    :sleep_early => "Go home for the rest of the day?"
+  }
+
+  ui.dialog("question", title, () => {
+    if ui.is_pressed(:char('y'), help: "yes") {
+      app.question = none
+      match question {
+        :quit => ui.quit()
+        :sleep_early => app.act(:sleep)
+      }
+    }
+
+    if ui.is_pressed(:char('n'), help: "no") or ui.is_pressed(:escape) { app.question = none }
+    ui.key_help()
+  })
+}
+
+fn help_page(edit app: App) {
+  help.show()
+  ui.spacer()
+  ui.label("Press Space to go out on the shore. ? brings this page back.", style: paint.faint)
+  if ui.is_pressed(:char(' ')) or ui.is_pressed(:enter) or is_closed_by('?') { app.page = :shore }
 }
 
 fn shore_page(edit app: App) {
@@ -75,7 +105,7 @@ fn shore_page(edit app: App) {
   })
 
   ui.label(
-    "arrows walk  p probe  b bury  d dig  s stone  w wait  z sleep  n notes  q quit",
+    "p probe  b bury  d dig  s stone  w wait  z sleep  n notebook  ? help  q quit",
     style: paint.faint,
   )
 
@@ -85,7 +115,9 @@ fn shore_page(edit app: App) {
 
   if ui.is_pressed(:char('n')) { app.page = :notebook }
   if ui.is_pressed(:char('t')) { app.shows_readings = not app.shows_readings }
-  if ui.is_pressed(:char('q')) { ui.quit() }
+  if ui.is_pressed(:char('z')) { app.go_to_bed() }
+  if ui.is_pressed(:char('?')) { app.page = :help }
+  if ui.is_pressed(:char('q')) { app.question = :quit }
 }
 
 fn board_page(edit app: App, pot: Pot) {
@@ -106,6 +138,7 @@ fn board_page(edit app: App, pot: Pot) {
   ui.label(if loaf.is_edible() { " x  eat it yourself" } else { " x  leave it for the ravens" })
   if chosen is some(index) { app.act(:give(index)) }
   if ui.is_pressed(:char('x')) { app.act(:keep) }
+  if ui.is_pressed(:char('q')) { app.question = :quit }
 }
 
 fn notebook_page(edit app: App) {

@@ -4,8 +4,11 @@ const up = "\x1b[A"
 
 type Player { app: App, session: ui.Session }
 
+// The player has already closed the opening page.
 fn Player.new(size: (Int, Int) = (80, 24)) -> Player {
-  Player { app: App.new(1), session: ui.Session.new(size) }
+  var player = Player { app: App.new(1), session: ui.Session.new(size) }
+  _ = player.press(" ")
+  player
 }
 
 // Returns the text on the screen after these keys are typed.
@@ -40,7 +43,7 @@ test "a reading is told, and is still in the notebook with its time a day later"
   screen = player.press("kkp")
   shown = heat.text(player.app.game.shore.heats[player.app.game.place])
   expect screen.contains("settles at {shown}") and screen.contains("{shown} on Mon 08:20")
-  expect player.press("zn").contains("Mon 08:20  L15  thermometer {shown}")
+  expect player.press("zyn").contains("Mon 08:20  L15  thermometer {shown}")
 }
 
 test "t hides the readings on the map, and shows them again" {
@@ -57,7 +60,7 @@ test "she can write a line of her own, whose letters aren't taken for commands" 
 }
 
 test "a pot is baked overnight, and the notebook says where and how it went" {
-  screen = screen_after("kkbzkkdxn")
+  screen = screen_after("kkbzykkdxn")
   expect screen.contains("Mon 08:25  L15  buried a pot")
   expect screen.contains("Tue 07:20  L15  cut a loaf after 22h55: raw")
 }
@@ -77,9 +80,9 @@ test "lifting a pot takes its stone away" {
 
 test "the forecast warns of the flood that hides a stone on the beach" {
   var player = Player.new()
-  screen = player.press("k".repeat(grid.rows) + "sz")
+  screen = player.press("k".repeat(grid.rows) + "szy")
   expect screen.contains("▲") and screen.contains("Rain 6 h, lake +20 cm")
-  expect not player.press("z").contains("▲") and player.app.game.stones.size == 1
+  expect not player.press("zy").contains("▲") and player.app.game.stones.size == 1
 }
 
 test "a lifted loaf is cut, and stays on the board until she decides" {
@@ -104,6 +107,22 @@ test "a raw loaf isn't offered to anyone" {
 }
 
 test "each morning brings news of the orders" {
-  expect screen_after("z").count("orders a") == 2
-  expect screen_after("zz").replace("\n", " ").count("given up") == 2
+  expect screen_after("zy").count("orders a") == 2
+  expect screen_after("zyzy").replace("\n", " ").count("given up") == 2
+}
+
+test "the help fits on the screen, with its recipes" {
+  screen = screen_after("?")
+  expect screen.contains("brown    27-39     16-23") and screen.contains("Press Space")
+  expect not screen.contains("…") and screen_after("??") == screen_after("")
+}
+
+test "she's asked before she quits, or sleeps a day away" {
+  var player = Player.new()
+  expect player.press("z").contains("rest of the day?") and player.press("n").contains("Mon 08:00")
+  expect player.press("w".repeat(10) + "z").contains("Tue 07:00")
+  _ = player.press("qn")
+  expect not player.session.has_quit()
+  _ = player.press("qy")
+  expect player.session.has_quit()
 }

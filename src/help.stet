@@ -1,0 +1,64 @@
+// Grandmother's advice, which opens the game and comes back with `?`.
+import extra/term_ui as ui
+import extra/tui { Run, Style }
+import ./heat
+import ./loaf { Crumb }
+import ./paint
+
+const oven_degrees: [Int; 4] = [75, 85, 95, 105]
+
+pub fn show() {
+  ui.label("BREAD IN THE GROUND", style: paint.heading)
+  ui.text("""
+    Hot channels wind under this shore. Find them, bury your pots of rye dough, and
+    have each loaf cut by the evening that it's due. The feast is on Saturday.
+    """)
+  ui.label("")
+  topic("Signs", "Melted snow, moss and steam () hint at heat. Gravel can hide it.")
+  topic("Springs", "Some pulse, and some die or wake. Probe again at another hour.")
+  topic("Water", "Rain / # cools all the ground. The lake rises after it, over the beach.")
+  topic("Spade", "Digging lets heat out. An open pit cools its neighbors by some 8°.")
+  ui.label("")
+  recipe_row("Hours at", oven_degrees.map(degrees => "{degrees}°"), paint.heading)
+  for (crumb, next) in [
+    (Crumb.golden, Crumb.brown),
+    (Crumb.brown, Crumb.dark),
+    (Crumb.dark, Crumb.brick),
+  ] {
+    recipe_row(
+      crumb.name,
+      oven_degrees.map(degrees => hours_between(crumb, next, degrees)),
+      Style {},
+    )
+  }
+
+  topic("Sweet", "14 hours between 60° and 85°. Nothing bakes below 60°.")
+  topic("Crusty", "3 hours at 105°, or less if it's hotter. 20 hours at 110° burn it.")
+  topic("Soggy", "3 hours below 45°.")
+  ui.label("")
+  ui.text(
+    """
+      arrows or hjkl  walk     b  bury a pot          w  wait for the next hour
+      p  probe the ground      s  set or tip a stone  z  go home and sleep
+      n  notebook              d  dig up a pot, or open or fill a pit
+      t  show or hide readings on the map, where ++ is 100° or more
+      """,
+    style: Style { color: :cyan },
+  )
+}
+
+fn topic(title: Str, advice: Str) {
+  ui.styled_text([Run { text: title.pad_end(9), style: paint.heading }, Run { text: advice }])
+}
+
+fn recipe_row(title: Str, cells: [Text], style: Style) {
+  ui.label(title.pad_end(9) + cells.map(cell => cell.pad_end(10)).join(""), style: style)
+}
+
+// Returns the whole hours that give `crumb`, which is followed by `next`, in steady ground.
+fn hours_between(crumb: Crumb, next: Crumb, degrees: Int) -> Text {
+  rate = degrees - loaf.bakes_above / heat.degree
+  "{crumb.from.ceil_div(rate)}-{(next.from - 1) / rate}"
+}
+
+expect hours_between(:golden, :brown, 85) == "10-15" and hours_between(:dark, :brick, 95) == "18-25"
