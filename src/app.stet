@@ -12,6 +12,7 @@ pub type Page = help | shore | notebook | writing
 pub type Question = quit | sleep_early
 
 pub type App {
+  pub readonly seed: u32,
   pub readonly game: Game,
   pub readonly message: Text = "The shore steams in the frost. Somewhere under it is an oven.",
   pub readonly is_refusal: Bool = false,
@@ -21,7 +22,7 @@ pub type App {
   pub shows_readings: Bool = true,
 }
 
-pub fn App.new(seed: u32) -> App { App { game: Game.new(seed) } }
+pub fn App.new(seed: u32) -> App { App { seed, game: Game.new(seed) } }
 
 pub fn App.act(edit self, action: Action) {
   before = @game.now()

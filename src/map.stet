@@ -12,6 +12,9 @@ const margin = 3
 pub const width = margin + 2 * grid.columns
 pub const height = 1 + grid.rows
 
+// What's shown of the heat: nothing, her own readings, or all of it once the week is over.
+pub type Layer = scenery | readings | heat
+
 type Tile { glyph: Text, ink: Rgb, ground: Rgb, is_bold: Bool = false }
 
 // Each place picks one of the glyphs, so that wide stretches have some grain.
@@ -35,7 +38,7 @@ const fresh_turns = 6 * clock.turns_per_hour
 const wisps: [Str; 4] = [") ", "()", " (", ")("]
 
 // `beat` counts real time, and only moves the steam, the waves and the weather.
-pub fn draw(edit frame: Frame, game: Game, shows_readings: Bool, beat: Int) {
+pub fn draw(edit frame: Frame, game: Game, layer: Layer, beat: Int) {
   for column in 0..grid.columns {
     style = ruler_style(column == grid.column_of(game.place))
     frame.put(margin + 2 * column, 0, grid.column_name(column), style)
@@ -46,7 +49,7 @@ pub fn draw(edit frame: Frame, game: Game, shows_readings: Bool, beat: Int) {
   }
 
   for place in 0..grid.size {
-    tile = tile_at(game, place, shows_readings, beat)
+    tile = tile_at(game, place, layer, beat)
     style = Style { color: tile.ink.color(), background: tile.ground.color(), bold: tile.is_bold }
     frame.put(margin + 2 * grid.column_of(place), 1 + grid.row_of(place), tile.glyph, style)
   }
@@ -56,14 +59,18 @@ fn ruler_style(is_hers: Bool) -> Style {
   if is_hers { paint.heading } else { paint.faint }
 }
 
-fn tile_at(game: Game, place: Place, shows_readings: Bool, beat: Int) -> Tile {
+fn tile_at(game: Game, place: Place, layer: Layer, beat: Int) -> Tile {
+  if layer == :heat and not game.shore.land.is_lake(place) {
+    return heat_tile(game.shore.heats[place])
+  }
+
   if place == game.place { return token("@ ", ink: 0xffffff, ground: 0xc2272d) }
   if place == game.shore.land.hut { return token(`/\`, ink: 0xffd98a, ground: 0x2f4a26) }
   if game.stones.has(place) and game.shore.above_water(place) > 0 {
     return token("▲ ", ink: 0xffffff, ground: 0x6b4fa0)
   }
 
-  if shows_readings and game.notebook.readings_at(place).last() is some((turn, found)) {
+  if layer == :readings and game.notebook.readings_at(place).last() is some((turn, found)) {
     return reading_tile(found, is_fresh: game.now() - turn <= fresh_turns)
   }
 
@@ -89,6 +96,12 @@ fn reading_tile(found: Heat, is_fresh: Bool) -> Tile {
   } else {
     Tile { glyph, ink: color, ground: dark }
   }
+}
+
+fn heat_tile(ground: Heat) -> Tile {
+  if ground >= 60 * heat.degree { return reading_tile(ground, is_fresh: true) }
+  glow = rgb(0x1b1f2a).toward(rgb(0xa8642a), max(ground, 0) * 100 / (60 * heat.degree))
+  Tile { glyph: "  ", ink: glow, ground: glow }
 }
 
 fn scenery(game: Game, place: Place, beat: Int) -> Tile {

@@ -4,6 +4,7 @@ import extra/tui { Key, Style }
 import ./app { App, Question }
 import ./board
 import ./clock
+import ./feast
 import ./game { Action, Game }
 import ./grid
 import ./heat
@@ -44,11 +45,9 @@ pub fn show(edit app: App) {
     } else {
       padding = ((width - columns) / 2, (height - rows) / 2)
       ui.column(height: :fill, padding: padding, () => match app.page {
-        :shore => if app.game.on_board is some(pot) {
-          board_page(edit app, pot)
-        } else {
-          shore_page(edit app)
-        }
+        :shore if app.game.is_over() => feast_page(edit app)
+        :shore if app.game.on_board is some(pot) => board_page(edit app, pot)
+        :shore => shore_page(edit app)
         :help => help_page(edit app)
         :notebook | :writing => notebook_page(edit app)
       })
@@ -93,7 +92,7 @@ fn shore_page(edit app: App) {
   ui.label(" {headline(app.game)}", style: Style { bold: true })
   ui.row(height: :fixed(map.height), gap: 1, () => {
     ui.canvas(width: :fixed(map.width), height: :fixed(map.height), (edit frame) => {
-      map.draw(edit frame, app.game, app.shows_readings, beats)
+      map.draw(edit frame, app.game, if app.shows_readings { :readings } else { :scenery }, beats)
     })
 
     sidebar.show(app.game)
@@ -141,6 +140,14 @@ fn board_page(edit app: App, pot: Pot) {
   if ui.is_pressed(:char('q')) { app.question = :quit }
 }
 
+fn feast_page(edit app: App) {
+  feast.show(app.game, app.seed)
+  ui.spacer()
+  ui.label("n notebook  q quit", style: paint.faint)
+  if ui.is_pressed(:char('n')) { app.page = :notebook }
+  if ui.is_pressed(:char('q')) { ui.quit() }
+}
+
 fn notebook_page(edit app: App) {
   entries = app.game.notebook.entries
   ui.label("NOTEBOOK   {clock.stamp(app.game.now())}", style: paint.heading)
@@ -156,8 +163,12 @@ fn notebook_page(edit app: App) {
     if ui.text_input("remark", edit app.draft, placeholder: hint) { app.finish_writing() }
     if ui.is_pressed(:escape) { (app.page, app.draft) = (:notebook, "") }
   } else {
-    ui.label("arrows scroll  w write a line  n close", style: paint.faint)
-    if ui.is_pressed(:char('w')) { app.page = :writing }
+    can_write = not app.game.is_over()
+    ui.label(
+      if can_write { "↑↓ scroll  w write a line  n close" } else { "↑↓ scroll  n close" },
+      style: paint.faint,
+    )
+    if can_write and ui.is_pressed(:char('w')) { app.page = :writing }
     if is_closed_by('n') { app.page = :shore }
   }
 }

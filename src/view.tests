@@ -126,3 +126,12 @@ test "she's asked before she quits, or sleeps a day away" {
   _ = player.press("qy")
   expect player.session.has_quit()
 }
+
+test "the week ends with the feast, which counts the stars and names the shore" {
+  var player = Player.new()
+  screen = player.press("{to_the_oven}wwwwwwwwwwwbz{to_the_oven}d1" + "zy".repeat(5))
+  for part in ["3 of 30 stars", "★★★", "--seed 1.", "cut it thin"] { expect screen.contains(part) }
+  expect player.press("n").contains("cut a loaf")
+  _ = player.press("nq")
+  expect player.session.has_quit()
+}
