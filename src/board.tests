@@ -15,7 +15,7 @@ test "the board tells of a night that the lake came in" {
 }
 
 test "every kind of loaf can be drawn" {
-  heat: Heat = each(-9000, 50_000, 80_000, 103_000, 130_000)
+  heat: Heat = each(-9000, 50_000, 80_000, 103_000, 140_000)
   board = board_for(List.filled(each(2, 100, 200, 1500), heat))
   expect board.contains("THE LOAF") and not board.contains("…")
 }

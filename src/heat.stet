@@ -1,7 +1,7 @@
 // How the heat of one patch of ground changes in one turn.
 
 // A temperature, in thousandths of a degree Celsius.
-pub type Heat = Int where -9000 <= it <= 130_000
+pub type Heat = Int where -9000 <= it <= 140_000
 
 pub const degree = 1000
 

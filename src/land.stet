@@ -50,7 +50,7 @@ fn Channel.new(edit rng: random.Rng, spring: Spring, column: F64) -> Channel {
     column,
     bends: Wave.new(edit rng, 13.0),
     head,
-    pocket: rng.between(10, head - 1),
+    pocket: rng.between(11, head - 1),
   }
 }
 

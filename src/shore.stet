@@ -76,7 +76,7 @@ fn lake_pull(above_water: Int) -> Pull {
 
 // An open pit lets out its own heat quickly, and a little of its neighbors'.
 fn digging_pull(pits: [Place], place: Place) -> Pull {
-  if pits.has(place) { 500 } else { 45 * pits.count(pit => grid.distance(pit, place) == 1) }
+  if pits.has(place) { 300 } else { 45 * pits.count(pit => grid.distance(pit, place) == 1) }
 }
 
 fn Shore.next_snow(self, place: Place) -> Int {

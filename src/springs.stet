@@ -18,7 +18,7 @@ pub fn draw(edit rng: random.Rng) -> List<Spring> {
   change = clock.at(1, rng.between(0, 23))
   var all: List<Spring> = [
     Spring { water: rng.between(106, 111) * degree, habit: :steady },
-    Spring { water: rng.between(124, 129) * degree, habit: :steady },
+    Spring { water: rng.between(131, 135) * degree, habit: :steady },
     Spring { water: rng.between(114, 122) * degree, habit: :pulsing(period, rng.below(period)) },
     Spring {
       water: rng.between(110, 118) * degree,

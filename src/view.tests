@@ -43,7 +43,7 @@ test "a reading is told, and is still in the notebook with its time a day later"
   screen = player.press("kkp")
   shown = heat.text(player.app.game.shore.heats[player.app.game.place])
   expect screen.contains("settles at {shown}") and screen.contains("{shown} on Mon 08:20")
-  expect player.press("zyn").contains("Mon 08:20  L15  thermometer {shown}")
+  expect player.press("zyn").contains("Mon 08:20  P15  thermometer {shown}")
 }
 
 test "t hides the readings on the map, and shows them again" {
@@ -53,7 +53,7 @@ test "t hides the readings on the map, and shows them again" {
 }
 
 test "she can write a line of her own, whose letters aren't taken for commands" {
-  expect screen_after("knwquick, zap þorri\r").contains("Mon 08:05  L16  “quick, zap þorri”")
+  expect screen_after("knwquick, zap þorri\r").contains("Mon 08:05  P16  “quick, zap þorri”")
   expect screen_after("nwnever mind\x1b").contains("still blank")
   expect screen_after("nw  \r").contains("still blank")
   expect screen_after("nwhi\rnk").contains("Mon 08:05")
@@ -61,13 +61,13 @@ test "she can write a line of her own, whose letters aren't taken for commands" 
 
 test "a pot is baked overnight, and the notebook says where and how it went" {
   screen = screen_after("kkbzykkdxn")
-  expect screen.contains("Mon 08:25  L15  buried a pot")
-  expect screen.contains("Tue 07:20  L15  cut a loaf after 22h55: raw")
+  expect screen.contains("Mon 08:25  P15  buried a pot")
+  expect screen.contains("Tue 07:20  P15  cut a loaf after 22h55: raw")
 }
 
 test "the map shows a stone, but never the pot under it" {
   expect not screen_after("kkbk").contains("▲") and screen_after("kkbk").contains("1 unmarked")
-  expect screen_after("kkbsk").count("▲") == 2 and screen_after("kkbsk").contains("L15 down 0h05")
+  expect screen_after("kkbsk").count("▲") == 2 and screen_after("kkbsk").contains("P15 down 0h05")
   expect not screen_after("kkbssk").contains("▲")
 }
 
@@ -81,25 +81,25 @@ test "lifting a pot takes its stone away" {
 test "the forecast warns of the flood that hides a stone on the beach" {
   var player = Player.new()
   screen = player.press("k".repeat(grid.rows) + "szy")
-  expect screen.contains("▲") and screen.contains("Rain 6 h, lake +20 cm")
+  expect screen.contains("▲") and screen.contains("Rain 5 h, lake +14 cm")
   expect not player.press("zy").contains("▲") and player.app.game.stones.size == 1
 }
 
 test "a lifted loaf is cut, and stays on the board until she decides" {
-  expect screen_after("kkbdkz").contains("THE LOAF FROM L15: raw")
+  expect screen_after("kkbdkz").contains("THE LOAF FROM P15: raw")
   expect screen_after("kkbdkzx").contains("Mon 08:35") and screen_after("kkbdx").contains("ravens")
 }
 
-// From the hut to Q11, where a channel comes near the surface.
-const to_the_oven = "lllllkkkkkk"
+// From the hut to R12, where a channel comes near the surface.
+const to_the_oven = "llkkkkk"
 
 test "a loaf that's baked overnight fills an order" {
   var player = Player.new()
   expect player.press("{to_the_oven}wwwwwwwwwwwbsz").contains("You wake in the hut. ")
   screen = player.press("{to_the_oven}d")
-  expect screen.contains("Q11: golden") and screen.contains("★★★")
-  expect player.press("1").contains("Grandmother") and player.app.game.orders.stars() == 3
-  expect player.app.game.orders.open(player.app.game.now()) == [1, 2, 3, 4]
+  expect screen.contains("R12: brown") and screen.contains("★★★")
+  expect player.press("2").contains("Grandmother") and player.app.game.orders.stars() == 3
+  expect player.app.game.orders.open(player.app.game.now()) == [0, 2, 3, 4]
 }
 
 test "a raw loaf isn't offered to anyone" {
@@ -129,7 +129,7 @@ test "she's asked before she quits, or sleeps a day away" {
 
 test "the week ends with the feast, which counts the stars and names the shore" {
   var player = Player.new()
-  screen = player.press("{to_the_oven}wwwwwwwwwwwbz{to_the_oven}d1" + "zy".repeat(5))
+  screen = player.press("{to_the_oven}wwwwwwwwwwwbz{to_the_oven}d2" + "zy".repeat(5))
   for part in ["3 of 30 stars", "★★★", "--seed 1.", "cut it thin"] { expect screen.contains(part) }
   expect player.press("n").contains("cut a loaf")
   _ = player.press("nq")

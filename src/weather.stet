@@ -19,6 +19,9 @@ const hours_in_week = last_turn / turns_per_hour + 1
 // The first day is dry, so that she can read the snow before the rain spoils it.
 const dry_hours = 26
 
+// Above this many millimeters the lake spills out to sea, so it never reaches the inland pockets.
+const outlet_height = 450
+
 pub type Weather { hours: List<Hour> } where hours.size == hours_in_week
 
 pub fn Weather.new(edit rng: random.Rng) -> Weather { Weather.of_skies(draw_skies(edit rng)) }
@@ -32,7 +35,7 @@ pub fn Weather.of_skies(skies: [Sky]) -> Weather {
     in_hills += sky.rainfall * 14
     runoff = in_hills / 8
     in_hills -= runoff
-    lake += runoff - lake / 60
+    lake += runoff - lake / 60 - max(lake - outlet_height, 0) / 5
     hours.push(Hour { sky, air: sky.air + daily_swing(hour % 24), lake })
   }
 
@@ -70,7 +73,7 @@ test "the first day is dry, and later the rain raises the lake" (seed: u32) {
   var rng = random.new(seed)
   hours = Weather.new(edit rng).hours
   expect hours[..24].all(hour => hour.sky.rainfall == 0 and hour.lake == 0)
-  expect hours.any(hour => hour.lake >= 60) and hours.all(hour => 0 <= hour.lake < 1000)
+  expect hours.any(hour => hour.lake >= 60) and hours.all(hour => 0 <= hour.lake < 650)
 }
 
 test "the lake crests after the rain has stopped, and then falls" {

@@ -1,0 +1,105 @@
+// A baker who knows the future looks for a way to give each order its three stars, and then really
+// plays it. Each order is played in a game of its own.
+import ./clock { Turn, first_turn, last_turn }
+import ./game { Game }
+import ./grid { Direction, Place }
+import ./heat { Heat, degree }
+import ./loaf { Loaf }
+import ./orders { Order }
+
+type Plan { place: Place, bury: Turn, lift: Turn }
+
+// Returns the week's temperatures, from `first_turn` on, of each place that's ever an oven.
+fn foresee(game: Game) -> List<(Place, List<Heat>)> {
+  var shore = copy game.shore, all = List.filled(grid.size, List<Heat>())
+  while shore.now < last_turn {
+    for place, ground in shore.heats { all[place].push(ground) }
+    shore.pass_turn()
+  }
+
+  var ovens = List<(Place, List<Heat>)>()
+  for place, temperatures in all {
+    if temperatures.any(ground => ground >= 75 * degree) and place != shore.land.hut {
+      ovens.push((place, temperatures))
+    }
+  }
+
+  ovens
+}
+
+// These are the hours by which she can be anywhere on the shore, from the day of the order on.
+fn working_hours(order: Order) -> List<Turn> {
+  var turns = List<Turn>()
+  for day in clock.day_of(order.placed)..=clock.day_of(order.due) {
+    for hour in [10, 13, 15, 17, 20] {
+      if clock.at(day, min(hour, 18)) < order.due { turns.push(clock.at(day, hour)) }
+    }
+  }
+
+  turns
+}
+
+// She keeps to the top of the shore until she's in line with the place, to stay out of the lake.
+fn go(edit game: Game, place: Place, turn: Turn) {
+  while clock.day_of(game.now()) < clock.day_of(turn) { _ = game.act(:sleep) }
+  while game.place != place {
+    across = grid.column_of(place) - grid.column_of(game.place)
+    direction: Direction = if across > 0 { :east } else if across < 0 { :west } else { :north }
+    _ = game.act(:walk(direction))
+  }
+
+  while game.now() < turn { _ = game.act(:wait) }
+}
+
+fn earns_three_stars(start: Game, index: Int, plan: Plan) -> Bool {
+  var game = copy start
+  {
+    go(edit game, plan.place, plan.bury)
+    _ = game.act(:bury)
+    go(edit game, plan.place, plan.lift)
+    _ = game.act(:dig)
+    game.act(:give(index)) is :gave(_, 3)
+  } catch _ {
+    false
+  }
+}
+
+fn can_be_perfect(game: Game, index: Int, ovens: [(Place, List<Heat>)]) -> Bool {
+  order = game.orders.all[index]
+  hours = working_hours(order)
+  for (place, temperatures) in ovens {
+    for position, bury in hours {
+      for lift in hours[position + 1..] {
+        foreseen = Loaf.of(temperatures[bury - first_turn..lift - first_turn])
+        if order.wish.stars_for(foreseen) == 3
+            and earns_three_stars(game, index, Plan { place, bury, lift }) {
+          return true
+        }
+      }
+    }
+  }
+
+  false
+}
+
+fn unfair_orders(seed: u32) -> List<Text> {
+  var game = Game.new(seed), unfair = List<Text>()
+  ovens = foresee(game)
+  for index, order in game.orders.all {
+    if not can_be_perfect(game, index, ovens) {
+      unfair.push("{order.wish.words()} {clock.stamp(order.due)}")
+    }
+  }
+
+  unfair
+}
+
+test "every order can be given three stars" {
+  set_time_limit(120s)
+  expect unfair_orders(u32(each(0..16))) == []
+}
+
+test "even on the wettest shores that have been found" {
+  set_time_limit(120s)
+  expect unfair_orders(each(90, 116, 1616, 1979)) == []
+}
