@@ -37,16 +37,21 @@ pub fn show(pot: Pot) {
   })
 
   ui.label("")
-  ui.label(figures(pot, loaf), style: Style { color: :cyan })
+  ui.text("{figures(pot)}\n{baking_scale(loaf)}", style: Style { color: :cyan })
   ui.text(tasting_notes(loaf))
 }
 
 // A pot takes time to dig up, so it has some temperatures.
-fn figures(pot: Pot, loaf: Loaf) -> Text {
+fn figures(pot: Pot) -> Text {
   low = pot.temperatures.min() else panic("the pot has no temperatures")
   high = pot.temperatures.max() else panic("the pot has no temperatures")
   time = clock.span(pot.temperatures.size)
-  "{time} in the ground, between {heat.text(low)} and {heat.text(high)}. Baking: {loaf.baking}."
+  "{time} in the ground, between {heat.text(low)} and {heat.text(high)}."
+}
+
+fn baking_scale(loaf: Loaf) -> Text {
+  marks = [Crumb.golden, :brown, :dark, :brick].map(crumb => "{crumb.name} {crumb.from}")
+  "Baking: {loaf.baking} degree-hours over 60° ({marks.join(", ")})."
 }
 
 fn tasting_notes(loaf: Loaf) -> Text {

@@ -85,8 +85,8 @@ pub fn Land.new(edit rng: random.Rng) -> Land {
     // The ground rises all the way south, so every patch of land can be walked to.
     inland = y - (2.3 + 1.7 * coast.at(x))
     height = whole(inland * (85.0 + 25.0 * slope.at(x) + 5.0 * max(inland, 0.0)))
-    gravel = max(gravel_across.at(x + y) + gravel_along.at(y - 0.4 * x), 0.0)
-    thaw = whole(24.0 + 48.0 * gravel + 10.0 * rng.float()) * degree
+    gravel = max(gravel_across.at(x + y) + gravel_along.at(y - 0.4 * x) + 0.25, 0.0)
+    thaw = whole(24.0 + 95.0 * min(gravel, 1.0) + 12.0 * rng.float()) * degree
     channel = channels.max_by(each => each.flow(place)) else panic("there are no springs")
     flow = channel.flow(place)
     plant = draw_plant(edit rng, height, flow)

@@ -61,7 +61,7 @@ fn ruler_style(is_hers: Bool) -> Style {
 
 fn tile_at(game: Game, place: Place, layer: Layer, beat: Int) -> Tile {
   if layer == :heat and not game.shore.land.is_lake(place) {
-    return heat_tile(game.shore.heats[place])
+    return heat_tile(place, game.shore.heats[place])
   }
 
   if place == game.place { return token("@ ", ink: 0xffffff, ground: 0xc2272d) }
@@ -71,7 +71,7 @@ fn tile_at(game: Game, place: Place, layer: Layer, beat: Int) -> Tile {
   }
 
   if layer == :readings and game.notebook.readings_at(place).last() is some((turn, found)) {
-    return reading_tile(found, is_fresh: game.now() - turn <= fresh_turns)
+    return reading_tile(place, found, is_fresh: game.now() - turn <= fresh_turns)
   }
 
   tile = scenery(game, place, beat)
@@ -87,19 +87,17 @@ fn token(glyph: Str, ink: Int, ground: Int) -> Tile {
   Tile { glyph, ink: rgb(ink), ground: rgb(ground), is_bold: true }
 }
 
-fn reading_tile(found: Heat, is_fresh: Bool) -> Tile {
+// Every other column is shaded, or two readings side by side would look like one number.
+fn reading_tile(place: Place, found: Heat, is_fresh: Bool) -> Tile {
   degrees = found / heat.degree
   glyph = if degrees >= 100 { "++" } else { "{degrees}".pad_start(2) }
   (color, dark) = (paint.of_heat(degrees), rgb(0x15151a))
-  if is_fresh {
-    Tile { glyph, ink: dark, ground: color }
-  } else {
-    Tile { glyph, ink: color, ground: dark }
-  }
+  (ink, ground) = if is_fresh { (dark, color) } else { (color, dark) }
+  Tile { glyph, ink, ground: ground.toward(ink, 20 * (grid.column_of(place) % 2)) }
 }
 
-fn heat_tile(ground: Heat) -> Tile {
-  if ground >= 60 * heat.degree { return reading_tile(ground, is_fresh: true) }
+fn heat_tile(place: Place, ground: Heat) -> Tile {
+  if ground >= 60 * heat.degree { return reading_tile(place, ground, is_fresh: true) }
   glow = rgb(0x1b1f2a).toward(rgb(0xa8642a), max(ground, 0) * 100 / (60 * heat.degree))
   Tile { glyph: "  ", ink: glow, ground: glow }
 }

@@ -89,7 +89,7 @@ fn Shore.next_snow(self, place: Place) -> Int {
 }
 
 fn snow_that_can_lie(ground: Heat, thaw: Heat) -> Int {
-  if ground >= thaw { 0 } else if ground >= thaw / 2 { thin_snow } else { deepest_snow }
+  if ground >= thaw { 0 } else if ground >= thaw * 2 / 3 { thin_snow } else { deepest_snow }
 }
 
 pub fn Shore.open_pit(edit self, place: Place) { @pits.push_unique(place) }

@@ -186,7 +186,7 @@ fn underfoot(game: Game) -> Text {
   (shore, place) = (game.shore, game.place)
   what = if place == shore.land.hut { "your hut" } else { surface_name(shore.surface(place)) }
   steam = if shore.is_steaming(place) { ", steaming" } else { "" }
-  stone = if game.stones.has(place) { ", a stone" } else { "" }
+  stone = if game.stones.has(place) { ", marked" } else { "" }
   above = shore.above_water(place)
   level = if above > 0 { "{above / 10} cm above the lake" } else { "{-above / 10} cm deep" }
   reading = if game.notebook.readings_at(place).last() is some((turn, found)) {
@@ -201,9 +201,9 @@ fn underfoot(game: Game) -> Text {
 table surface_name(surface: Surface) -> Str {
   :lake  => "the lake"
   :flood => "floodwater"
-  :pit   => "an open pit"
+  :pit   => "a pit"
   :snow  => "deep snow"
-  :slush => "thin, wet snow"
+  :slush => "wet snow"
   :moss  => "green moss"
   :birch => "dwarf birch"
   :sand  => "black sand"

@@ -73,7 +73,7 @@ test "the map shows a stone, but never the pot under it" {
 
 test "lifting a pot takes its stone away" {
   var player = Player.new()
-  expect player.press("kkbs").contains("a stone")
+  expect player.press("kkbs").contains(", marked")
   _ = player.press("d")
   expect player.app.game.stones.is_empty()
 }
