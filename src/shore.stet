@@ -25,7 +25,43 @@ pub type Shore {
   snow: List<Int>,
   pub readonly pits: List<Place> = [],
   pub readonly pots: List<Pot> = [],
+  // The heat of every place at every turn so far. Only the claims read it, so it's never stored.
+  pub readonly past: ProofOnly<List<List<Heat>>>,
 } where heats.size == grid.size and snow.size == grid.size
+  claim @now >= first_turn and @past.size == @now - first_turn + 1
+  claim @past[@now - first_turn] == @heats
+
+  // Every pot has felt every turn since it was buried, just as its ground did.
+  claim every pot in @pots { has_felt_the_ground(pot, @past) }
+
+  // Heat changes only as a turn passes, and then only through that turn's causes.
+  claim every method {
+    if @now == old @now {
+      @heats == old @heats and @past == old @past
+    } else {
+      @now == old @now + 1 and @past == old @past + [@heats] and every place in 0..grid.size {
+        @heats[place] == heat.after_turn(
+          (old @heats)[place],
+          causes(@land, @weather, old @pits, place, old @now),
+        )
+      }
+    }
+  }
+
+  claim every method {
+    identical(@land, old @land) and identical(@weather, old @weather)
+  }
+
+pub spec fn had_heat(past: [List<Heat>], turn: Int, place: Int, found: Int) -> Bool {
+  0 <= turn - first_turn < past.size and past[turn - first_turn].get(place) == found
+}
+
+pub spec fn has_felt_the_ground(pot: Pot, past: [List<Heat>]) -> Bool {
+  pot.buried_at + pot.temperatures.size == first_turn + past.size - 1
+    and every index, felt in pot.temperatures {
+      had_heat(past, pot.buried_at + 1 + index, pot.place, felt)
+    }
+}
 
 pub fn Shore.new(edit rng: random.Rng) -> Shore {
   Shore.of(Land.new(edit rng), Weather.new(edit rng))
@@ -42,14 +78,16 @@ pub fn Shore.of(take land: Land, take weather: Weather) -> Shore {
     snow.push(snow_that_can_lie(settled, land.at(place).thaw))
   }
 
-  Shore { land, weather, now: first_turn, heats, snow }
+  Shore { land, weather, now: first_turn, heats, snow, past: proof_only([heats]) }
 }
 
 pub fn Shore.pass_turn(edit self) {
   require @now < last_turn
 
-  @heats = List.filled_by(grid.size, place => @next_heat(place))
+  heats = List.filled_by(grid.size, place => @next_heat(place))
   @snow = List.filled_by(grid.size, place => @next_snow(place))
+  @heats = heats
+  @past = proof_only(@past + [@heats])
   for edit pot in @pots { pot.temperatures.push(@heats[pot.place]) }
   @now += 1
 }
@@ -59,6 +97,11 @@ fn Shore.next_heat(self, place: Place) -> Heat {
 }
 
 fn causes(land: Land, weather: Weather, pits: [Place], place: Place, turn: Turn) -> Causes {
+  // Each kind of cooling is at work exactly where it has a cause.
+  claim (result.rain > 0) == (weather.at(turn).sky is :rain | :downpour)
+  claim (result.lake > 0) == (land.at(place).height - weather.at(turn).lake < 120)
+  claim (result.digging > 0) == pits.any(pit => grid.distance(pit, place) <= 1)
+
   (patch, hour) = (land.at(place), weather.at(turn))
   Causes {
     spring_water: patch.spring.water,
