@@ -74,6 +74,16 @@ pub type Game {
   pub readonly full_pots: Size = pot_count,
   pub readonly empty_pots: Size = 0,
 }
+  // No pot is ever lost.
+  claim @full_pots + @empty_pots + @shore.pots.size == pot_count
+
+  // Every reading in the notebook is the heat that its place had at the time that it gives.
+  claim every entry in @notebook.entries {
+    if entry.note is :reading(found) { shore.had_heat(@shore.past, entry.turn, entry.place, found) }
+  }
+
+  // The loaf on the board has felt every turn from its burial until now.
+  claim if @on_board is some(pot) { shore.has_felt_the_ground(pot, @shore.past) }
 
 pub fn Game.new(seed: u32) -> Game {
   var rng = random.new(seed)
@@ -91,6 +101,42 @@ pub fn Game.is_over(self) -> Bool {
 
 // Fails with a Refusal, and changes nothing, if she can't do that now.
 pub fn Game.act(edit self, action: Action) -> Outcome {
+  claim if fails { identical(self, old self) }
+
+  // Neither the past nor the notebook is ever rewritten.
+  claim (old @shore.past).is_prefix_of(@shore.past)
+  claim (old @notebook.entries).is_prefix_of(@notebook.entries)
+
+  // She's told the heat under her feet, and that's what is noted.
+  claim if succeeds and action is :probe {
+    result == :probed(@shore.heats[@place])
+      and @notebook.entries.last()
+        == Entry { turn: @shore.now, place: @place, note: :reading(@shore.heats[@place]) }
+  }
+
+  // A pot stays where it was buried, unless she digs there. Then it's on the board.
+  claim every pot in old @shore.pots {
+    (any kept in @shore.pots { is_same_pot(pot, kept) })
+      or (action is :dig
+        and pot.place == @place
+        and @on_board is some(cut)
+        and is_same_pot(pot, cut))
+  }
+
+  // An order changes only when it's open and she gives it the loaf from the board.
+  claim @orders.all.size == (old @orders.all).size
+  claim every index, before in old @orders.all {
+    @orders.all[index] == before
+      or (action == :give(index)
+        and before.stars is none
+        and before.placed <= @shore.now <= before.due
+        and @on_board is none
+        and old @on_board is some(pot)
+        and Loaf.of(pot.temperatures).is_edible()
+        and @orders.all[index]
+          == Order { ..before, stars: before.wish.stars_for(Loaf.of(pot.temperatures)) })
+  }
+
   if @is_over() { fail Refusal.week_is_over }
   if action is not :give(_) | :keep | :write(_) {
     if @on_board is not none { fail Refusal.hands_full }
@@ -111,7 +157,11 @@ pub fn Game.act(edit self, action: Action) -> Outcome {
   }
 }
 
+spec fn is_same_pot(a: Pot, b: Pot) -> Bool { a.place == b.place and a.buried_at == b.buried_at }
+
 fn Game.walk(edit self, direction: Direction) -> Outcome {
+  proved require @on_board is none
+
   next = grid.step(@place, direction) else fail Refusal.lava
   if @shore.land.is_lake(next) { fail Refusal.deep_water }
   turns = @slowed_by_water(next, 1)
@@ -125,6 +175,8 @@ fn Game.walk(edit self, direction: Direction) -> Outcome {
 
 // The reading is taken once the thermometer has settled, and that's the time that she notes.
 fn Game.probe(edit self) -> Outcome {
+  proved require @on_board is none
+
   @need_time(turns_to_probe)
   @pass(turns_to_probe)
   found = @shore.heats[@place]
@@ -134,6 +186,8 @@ fn Game.probe(edit self) -> Outcome {
 
 // A pit that's already open saves her the digging.
 fn Game.bury(edit self) -> Outcome {
+  proved require @on_board is none
+
   @need_diggable_ground()
   if @shore.has_pot(@place) { fail Refusal.occupied }
   if @full_pots == 0 { fail Refusal.no_dough }
@@ -151,6 +205,8 @@ fn Game.bury(edit self) -> Outcome {
 
 // The spade lifts a pot if there's one here. Otherwise it opens a pit, or fills one.
 fn Game.dig(edit self) -> Outcome {
+  proved require @on_board is none
+
   if @shore.has_pot(@place) { return @lift() }
   if @shore.pits.has(@place) {
     @pass(turns_to_fill)
@@ -167,6 +223,8 @@ fn Game.dig(edit self) -> Outcome {
 
 // This works under water too, so that a flood can spoil a loaf but never take its pot.
 fn Game.lift(edit self) -> Outcome {
+  proved require @on_board is none
+
   turns = @slowed_by_water(@place, turns_to_dig)
   @need_time(turns)
 
@@ -220,12 +278,16 @@ fn Game.write(edit self, words: Str) -> Outcome {
 
 // She waits for the next full hour.
 fn Game.wait(edit self) -> Outcome {
+  proved require @on_board is none
+
   @pass(turns_per_hour - @now() % turns_per_hour)
   :waited
 }
 
 // She goes home from wherever she is. On Saturday she sleeps until the feast.
 fn Game.sleep(edit self) -> Outcome {
+  proved require @on_board is none
+
   morning = (clock.day_of(@now()) + 1) * clock.turns_per_day + dawn_hour * turns_per_hour
   @pass(min(morning, last_turn) - @now())
   @place = @shore.land.hut
@@ -245,6 +307,8 @@ fn Game.need_diggable_ground(self) {
 }
 
 fn Game.note(edit self, take note: Note) {
+  proved require if note is :reading(found) { found == @shore.heats[@place] }
+
   @notebook.add(Entry { turn: @now(), place: @place, note })
 }
 
@@ -253,5 +317,7 @@ fn Game.need_time(self, turns: Int) {
 }
 
 fn Game.pass(edit self, turns: Int) {
+  proved require @on_board is none
+
   for _ in 0..turns { @shore.pass_turn() }
 }

@@ -96,6 +96,23 @@ pub fn Orders.stars(self) -> Int { @all.sum(order => order.stars else 0) }
 pub type Rejection = not_open | inedible
 
 pub fn Orders.fill(edit self, index: Int, loaf: Loaf, now: Turn) -> Stars {
+  // An order is filled only once, on time and with bread that can be eaten. Then it always is.
+  claim succeeds
+    == (0 <= index < @all.size
+      and (old @all)[index].stars is none
+      and @all[index].placed <= now <= @all[index].due
+      and loaf.crumb is :golden | :brown | :dark
+      and loaf.crust != :burnt)
+  claim @all.size == (old @all).size
+  claim every position, before in old @all {
+    @all[position]
+      == if succeeds and position == index {
+        Order { ..before, stars: before.wish.stars_for(loaf) }
+      } else {
+        before
+      }
+  }
+
   order = @all.get(index) else fail Rejection.not_open
   if not order.is_open(now) { fail Rejection.not_open }
   stars = order.wish.stars_for(loaf) else fail Rejection.inedible
