@@ -35,6 +35,10 @@ pub fn App.act(edit self, action: Action) {
   for order in @game.orders.all {
     if news_of(order, before, @game.now()) is some(news) { @message = "{@message} {news}".trim() }
   }
+
+  if @game.is_dark() and @game.on_board is none {
+    @message = "{@message} Night has fallen. Press z to go home.".trim()
+  }
 }
 
 fn news_of(order: Order, before: Turn, now: Turn) -> Text? {

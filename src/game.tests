@@ -106,3 +106,23 @@ test "a pot can be lifted from under the flood, but not buried there" {
   expect game.act(:bury) fails :flooded
   expect game.act(:dig) fails :flooded
 }
+
+// The claims say that a pot stays put. This is the other half: she can always go and get it.
+test "a pot that's buried anywhere can be fetched on any later day" (
+  seed: u32,
+  column: u8,
+  row: u8,
+  nights: u8,
+) {
+  set_time_limit(120s)
+  var game = Game.new(seed)
+  place = grid.at(column % grid.columns, row % (grid.rows - 1)) else panic("it's off the shore")
+  if game.shore.land.is_lake(place) { return }
+  across = grid.column_of(place) - grid.column_of(game.place)
+  route = List.filled(across.abs(), Action.walk(if across < 0 { :west } else { :east }))
+    + List.filled(grid.row_of(game.place) - grid.row_of(place), Action.walk(:north))
+
+  game.play(route + [:bury] + List.filled(1 + nights % 5, Action.sleep) + route + [:dig])
+  expect game.on_board is some(pot) and pot.place == place
+  expect game.on_board is some(pot) and pot.buried_at + pot.temperatures.size == game.now()
+}

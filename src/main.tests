@@ -2,6 +2,7 @@
 import sockets { FakeSignals }
 import system { FakeEnv, FakeLog, FakeStdin, FakeStdout }
 import unix { FakeTerminal }
+import extra/tui
 
 with Env = FakeEnv.new(),
   Log = FakeLog.new(),
@@ -35,4 +36,22 @@ test "the terminal is put back after SIGTERM" {
 test "it says so if there's no terminal" {
   Terminal.attached = false
   expect main() == 1 and Log.lines.any(line => line.contains("can't use the terminal"))
+}
+
+test "--seed chooses the shore" {
+  run_as_written()
+  Env.arguments = ["--seed", "42"]
+  Stdin.after(1s, " " + "zy".repeat(6))
+  Stdin.after(2s, "q")
+  expect main() == 0
+
+  // Only the cells that change are sent, so replay them up to where the screen is put back.
+  var screen = tui.Pane.new(80, 24, 0)
+  _ = screen.push(Stdout.out.cut_bytes("\x1b[?1049l").0)
+  expect screen.frame(0).text().contains("--seed 42.")
+}
+
+test "a seed that isn't a number in range is refused" {
+  Env.arguments = ["--seed", each("rye", "-1", "4294967296")]
+  expect main() == 2
 }

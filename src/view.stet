@@ -41,7 +41,7 @@ pub fn show(edit app: App) {
   ui.with_size((width, height) => {
     if width < columns or height < rows {
       ui.text("The shore needs {columns} columns and {rows} rows. Enlarge the window, or press q.")
-      if ui.is_pressed(:char('q')) { ui.quit() }
+      if ui.is_pressed(:char('q')) { app.question = :quit }
     } else {
       padding = ((width - columns) / 2, (height - rows) / 2)
       ui.column(height: :fill, padding: padding, () => match app.page {
@@ -51,10 +51,10 @@ pub fn show(edit app: App) {
         :help => help_page(edit app)
         :notebook | :writing => notebook_page(edit app)
       })
-
-      if app.question is some(question) { ask(edit app, question) }
     }
   })
+
+  if app.question is some(question) { ask(edit app, question) }
 }
 
 fn ask(edit app: App, question: Question) {
@@ -121,6 +121,7 @@ fn shore_page(edit app: App) {
 
 fn board_page(edit app: App, pot: Pot) {
   board.show(pot)
+  ui.label(app.message, style: paint.warning)
   ui.spacer()
   loaf = Loaf.of(pot.temperatures)
   var chosen: Size? = none

@@ -135,3 +135,55 @@ test "the week ends with the feast, which counts the stars and names the shore" 
   _ = player.press("nq")
   expect player.session.has_quit()
 }
+
+test "she's told when night falls, and when an order lapses as she digs" {
+  expect screen_after("w".repeat(13)).contains("Night has fallen")
+  expect screen_after("kbzyk" + "w".repeat(11) + "d").contains("Gróa has given up waiting")
+}
+
+test "even a small window asks before it quits" {
+  var player = Player.new((60, 20))
+  expect player.press("q").contains("Leave the shore?") and not player.session.has_quit()
+}
+
+// Some of these are several keys, so that a short list gets well into the week.
+const moves: List<Text> = [
+  "h",
+  "j",
+  "k",
+  "l",
+  "kkkkk",
+  "hhhhh",
+  "lllll",
+  "p",
+  "b",
+  "bs",
+  "d",
+  "s",
+  "t",
+  "w",
+  "wwwwwwww",
+  "z",
+  "zy",
+  "1",
+  "2",
+  "3",
+  "x",
+  "n",
+  "?",
+  "\r",
+  "\x1b",
+  "{to_the_oven}b",
+  "zy{to_the_oven}d",
+]
+
+test "whatever is typed, the screen fits and no pot goes missing" (choices: List<u8>) {
+  set_time_limit(120s)
+  var player = Player.new()
+  for choice in choices.first_items(40) {
+    screen = player.press(moves[choice % moves.size])
+    game = player.app.game
+    expect not screen.contains("…")
+    expect game.full_pots + game.empty_pots + game.shore.pots.size == 4
+  }
+}
