@@ -1,6 +1,6 @@
 // Types into the built program, PROGRAM, on a terminal of its own, and checks what it draws.
 //
-// Keep this to starting, a key or two and quitting. Test whole screens with a ui.Session.
+// It plays the longest week that there is, with the notebook as full of readings as it can be.
 import exec
 import net
 import settings
@@ -9,7 +9,10 @@ import extra/tui
 
 // Plays the program's output on `screen`, which is a terminal emulator, until that shows `text`.
 fn wait_for(terminal: net.Conn, edit screen: tui.Pane, text: Str) {
+  // The steam keeps the output coming, so a limit on each wait isn't enough.
+  deadline = Clock.monotonic() + 30s
   while not screen.frame(0).text().contains(text) {
+    if Clock.monotonic() > deadline { panic("it didn't show {text}, but {screen.frame(0).text()}") }
     output = tasks.limit_waits(10s, () => terminal.next()) catch _ { none }
     _ = screen.push(output else panic("it didn't show {text}, but {screen.frame(0).text()}"))
   }
@@ -33,7 +36,18 @@ fn main() {
   wait_for(terminal, edit screen, "Mon 08:00")
   terminal.add("k".bytes)
   wait_for(terminal, edit screen, "Mon 08:05")
-  terminal.add("qy".bytes)
+  for next_morning in ["Tue 07:00", "Wed 07:00", "Thu 07:00", "Fri 07:00", "Sat 07:00"] {
+    terminal.add("p".repeat(84).bytes)
+    wait_for(terminal, edit screen, " 21:0")
+    terminal.add("z".bytes)
+    wait_for(terminal, edit screen, next_morning)
+  }
+
+  terminal.add("p".repeat(66).bytes)
+  wait_for(terminal, edit screen, "THE FEAST")
+  terminal.add("n".bytes)
+  wait_for(terminal, edit screen, "Sat 18:00  ")
+  terminal.add("nq".bytes)
 
   // Read to the end, since it can't end while the terminal's buffer is full.
   while tasks.limit_waits(10s, () => terminal.next()) is not none {}
