@@ -62,7 +62,7 @@ fn outlook(hours: [Hour]) -> Text {
   wet = hours.count(hour => hour.sky.rainfall > 0)
   crest = hours.map(hour => hour.lake).max() else panic("the forecast is empty")
   rise = (crest - hours[0].lake).ceil_div(10)
-  rain = if wet == 0 { "Dry" } else { "Rain {wet} h" }
+  rain = if wet == 0 { "No rain" } else { "Rain {wet} h" }
   "{rain}, lake +{rise} cm"
 }
 

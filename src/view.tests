@@ -187,3 +187,10 @@ test "whatever is typed, the screen fits and no pot goes missing" (choices: List
     expect game.full_pots + game.empty_pots + game.shore.pots.size == 4
   }
 }
+
+test "a long notebook opens at its end, and scrolls back even after she has written in it" {
+  var player = Player.new()
+  screen = player.press("p".repeat(40) + "nwenough\r")
+  expect screen.contains("enough") and not screen.contains("Mon 08:10")
+  expect player.press(up.repeat(30)).contains("Mon 08:10")
+}
