@@ -10,8 +10,26 @@
 1. My loaf is judged by the heat that its pot was really in, on every turn that it was buried, and
    by nothing else.
 2. The thermometer never lies, and a reading stays in my notebook with the exact time that I took it.
-3. The ground's heat changes only through the springs, the weather, the lake and my digging. Rain,
-   the lake and digging never warm it.
+3. The ground's heat changes only through the springs, the weather, the lake and my digging. Rainwater,
+   the lake and my spade only ever cool it.
 4. I never lose a pot. It stays where I buried it until I dig it up.
 5. An order is filled once at most, never after it's due, and never with bread that can't be eaten.
 6. Every shore has ground where the orders can be baked, and I can walk to it.
+
+## Other rules that a player would notice
+- A turn is five minutes, and time passes only when she acts. Stones and writing take no time.
+- She works from 07:00 until 21:00. A job that's begun before dark is finished. Sleep takes her home
+  from anywhere, and on Saturday it lasts until the feast.
+- The game ends at 18:00 on Saturday, or as soon as every order has been filled or has lapsed.
+- An order can still be filled at 18:00 exactly. A loaf is given, or not, as soon as it's cut.
+- A loaf earns three stars, less one for each shade that it's off, for a missing touch and for being
+  soggy, but at least one. Nobody takes one that's raw, gummy, burnt or a brick.
+- A pot is at the temperature of its ground, from the turn after it's covered until it's out. So it
+  feels the cooling of the digging that lifts it. Water harms it only by cooling it.
+- A reading is taken at the end of the ten minutes that a probe takes, and is shown to a tenth of a
+  degree. The map shows the latest one in whole degrees, faded after six hours.
+- The air is part of the weather, so a mild day can thaw frozen ground even while it rains.
+- The forecast is always right, and the first 26 hours of the week are dry.
+- Floodwater hides a stone, and doubles the time to walk or to lift a pot. She can't bury in it.
+- Lifting a pot fills its hole and takes its stone away. Any other pit stays open until she fills it.
+- Empty pots are filled with dough whenever she's at the hut.
