@@ -28,6 +28,10 @@ pub fn step(place: Place, direction: Direction) -> Place? {
 
 // A diagonal neighbor is 1 away.
 pub fn distance(a: Place, b: Place) -> Int {
+  // This is what the claims about pits mean by "at or beside".
+  claim (result == 0) == (a == b)
+  claim (result <= 1) == (-1 <= a % 26 - b % 26 <= 1 and -1 <= a / 26 - b / 26 <= 1)
+
   max((column_of(a) - column_of(b)).abs(), (row_of(a) - row_of(b)).abs())
 }
 

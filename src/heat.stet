@@ -54,6 +54,14 @@ pub proof fn cooling_never_warms(heat: Heat, mild: Causes, harsh: Causes) {
   claim after_turn(heat, harsh) <= after_turn(heat, mild)
 }
 
+// Nor does a stronger spring, or hotter water in it, leave the ground colder.
+pub proof fn springs_never_cool(heat: Heat, weak: Causes, strong: Causes) {
+  require strong == Causes { ..weak, spring: strong.spring, spring_water: strong.spring_water }
+  require strong.spring >= weak.spring, strong.spring_water >= weak.spring_water
+
+  claim after_turn(heat, strong) >= after_turn(heat, weak)
+}
+
 // As in "93.4°", to the nearest tenth of a degree.
 pub fn text(heat: Heat) -> Text {
   tenths = (heat.abs() + 50) / 100

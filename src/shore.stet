@@ -97,6 +97,11 @@ fn Shore.next_heat(self, place: Place) -> Heat {
 }
 
 fn causes(land: Land, weather: Weather, pits: [Place], place: Place, turn: Turn) -> Causes {
+  // The spring is this place's own, and both it and the air are as they are at this very turn.
+  claim result.spring_water == land.at(place).spring.water
+  claim result.spring == land.at(place).flow * land.at(place).spring.strength(turn) / 100
+  claim result.air == weather.at(turn).air * 1000
+
   // Each kind of cooling is at work exactly where it has a cause.
   claim (result.rain > 0) == (weather.at(turn).sky is :rain | :downpour)
   claim (result.lake > 0) == (land.at(place).height - weather.at(turn).lake < 120)

@@ -1,3 +1,4 @@
+import ./springs { Habit }
 import ./weather { Sky }
 
 fn shore_under(sky: Sky) -> Shore {
@@ -24,6 +25,64 @@ test "in settled weather, steady ground keeps its heat" {
   before = shore.heats[place]
   shore.pass_hours(24)
   expect before > 95 * degree and (shore.heats[place] - before).abs() < degree
+}
+
+// Returns the whole degrees at each hour of a dry week, over the best flow of a spring like this.
+fn week_over(seed: Int, is_wanted: fn(Habit) -> Bool) -> List<Int> {
+  var rng = random.new(seed)
+  land = Land.new(edit rng)
+  places = List.filled_by(grid.size, place => place).filter(place => {
+    land.at(place).height > 600 and is_wanted(land.at(place).spring.habit)
+  })
+
+  place = places.max_by(each => land.at(each).flow) else panic("there's no such spring")
+  var shore = Shore.of(land, Weather.steady(:frost)), degrees = List<Int>()
+  while shore.now < last_turn {
+    degrees.push(shore.heats[place] / degree)
+    shore.pass_hours(1)
+  }
+
+  degrees
+}
+
+test "over a pulsing spring, the ground swings widely on every day of the week" {
+  week = week_over(7, habit => habit is :pulsing(_, _))
+  for day in week[..5 * 24].chunks(24) {
+    expect day.max() is some(high) and day.min() is some(low) and high - low > 20
+  }
+}
+
+test "over a fading spring, Monday's oven is cold by Saturday" {
+  week = week_over(7, habit => habit is :fading(_))
+  expect week[0] > 90 and week[week.size - 1] < 45
+}
+
+test "over a waking spring, Monday's cold ground is an oven by Saturday" {
+  week = week_over(3, habit => habit is :waking(_))
+  expect week[0] < 45 and week[week.size - 1] > 90
+}
+
+test "ground that no spring reaches follows the air, through the day and the night" {
+  sky = each(Sky.frost, Sky.overcast)
+  var shore = shore_under(sky)
+  place = List
+      .filled_by(grid.size, place => place)
+      .last_where(place => { shore.land.at(place).flow == 0 })
+    else panic("the springs reach everywhere")
+
+  expect (shore.heats[place] - sky.air * degree).abs() < degree / 2
+  shore.pass_hours(9)
+  evening = shore.heats[place]
+  shore.pass_hours(14)
+  expect shore.heats[place] < sky.air * degree < evening
+}
+
+test "a downpour cools the ground more than rain does" {
+  var wet = shore_under(:rain), drenched = shore_under(:downpour)
+  wet.pass_hours(6)
+  drenched.pass_hours(6)
+  place = wet.hottest(900, 9000)
+  expect drenched.heats[place] < wet.heats[place] - 5 * degree
 }
 
 test "rain cools the hot ground, and washes away the snow" {

@@ -31,6 +31,19 @@ pub fn draw(edit rng: random.Rng) -> List<Spring> {
 
 // Returns how much of its full flow the spring gives.
 pub fn Spring.strength(self, turn: Turn) -> Percent {
+  claim if @habit == :steady { result == 100 }
+
+  // A pulsing spring runs in full for the first three fifths of each period.
+  claim if @habit is :pulsing(period, phase) {
+    result == if (turn + phase) % period < period * 3 / 5 { 100 } else { 15 }
+  }
+
+  // The others are unchanged until their time, and have changed for good 20 hours later.
+  claim if @habit is :fading(from) and turn <= from { result == 100 }
+  claim if @habit is :fading(from) and turn >= from + 240 { result == 4 }
+  claim if @habit is :waking(from) and turn <= from { result == 4 }
+  claim if @habit is :waking(from) and turn >= from + 240 { result == 100 }
+
   match @habit {
     :steady => 100
     :pulsing(period, phase) => if (turn + phase) % period < period * 3 / 5 { 100 } else { 15 }

@@ -44,7 +44,11 @@ pub fn Weather.of_skies(skies: [Sky]) -> Weather {
 
 pub fn Weather.steady(sky: Sky) -> Weather { Weather.of_skies(List.filled(hours_in_week, sky)) }
 
-pub fn Weather.at(self, turn: Turn) -> Hour { @hours[turn / turns_per_hour] }
+pub fn Weather.at(self, turn: Turn) -> Hour {
+  claim result == @hours[24 * clock.day_of(turn) + clock.hour_of(turn)]
+
+  @hours[turn / turns_per_hour]
+}
 
 table daily_swing(hour: Int) -> Int {
   0..=6   => -2
@@ -72,7 +76,7 @@ fn draw_skies(edit rng: random.Rng) -> List<Sky> {
 test "the first day is dry, and later the rain raises the lake" (seed: u32) {
   var rng = random.new(seed)
   hours = Weather.new(edit rng).hours
-  expect hours[..24].all(hour => hour.sky.rainfall == 0 and hour.lake == 0)
+  expect hours[..26].all(hour => hour.sky.rainfall == 0 and hour.lake == 0)
   expect hours.any(hour => hour.lake >= 60) and hours.all(hour => 0 <= hour.lake < 650)
 }
 
@@ -81,4 +85,11 @@ test "the lake crests after the rain has stopped, and then falls" {
   weather = Weather.of_skies(skies)
   crest = weather.at(clock.at(0, 18)).lake
   expect crest > weather.at(clock.at(0, 6)).lake and crest > weather.at(clock.at(2, 0)).lake
+}
+
+test "the air follows the sky, and is colder by night than in the afternoon" {
+  (sky, mean) = each((Sky.frost, -6), (Sky.snow, -3), (Sky.overcast, -1), (Sky.rain, 3))
+  weather = Weather.steady(sky)
+  airs = [0, 6, 7, 10, 11, 16, 17, 23].map(hour => weather.at(clock.at(2, hour)).air)
+  expect airs.map(air => air - mean) == [-2, -2, 0, 0, 2, 2, 0, 0]
 }
