@@ -107,6 +107,24 @@ pub fn Game.act(edit self, action: Action) -> Outcome {
   claim (old @shore.past).is_prefix_of(@shore.past)
   claim (old @notebook.entries).is_prefix_of(@notebook.entries)
 
+  // A pit opens or closes only under her spade. Digging opens one in whole ground that has no pot,
+  // and any other spadework leaves the ground whole.
+  spec uses_spade = succeeds and action is :dig | :bury
+  claim every place: Place {
+    @shore.pits.has(place)
+      == if uses_spade and place == old @place {
+        action is :dig and not (old @shore.pits).has(place) and not (old @shore).has_pot(place)
+      } else {
+        (old @shore.pits).has(place)
+      }
+  }
+
+  // Nor does she touch the heat in passing. Every turn that goes by follows the one rule, with the
+  // pits that were open already and the hole that she's working in.
+  spec pits = if uses_spade { shore.with_pit(old @shore.pits, old @place) } else { old @shore.pits }
+  claim identical(@shore.land, old @shore.land) and identical(@shore.weather, old @shore.weather)
+  claim every turn in old @shore.now..@shore.now { @shore.followed_the_rule(turn, pits) }
+
   // She's told the heat under her feet, and that's what is noted.
   claim if succeeds and action is :probe {
     result == :probed(@shore.heats[@place])
@@ -318,6 +336,10 @@ fn Game.need_time(self, turns: Int) {
 
 fn Game.pass(edit self, turns: Int) {
   proved require @on_board is none
+
+  claim @shore.now == old @shore.now + max(turns, 0) and @shore.pits == old @shore.pits
+  claim identical(@shore.land, old @shore.land) and identical(@shore.weather, old @shore.weather)
+  claim every turn in old @shore.now..@shore.now { @shore.followed_the_rule(turn, @shore.pits) }
 
   for _ in 0..turns { @shore.pass_turn() }
 }

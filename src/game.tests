@@ -95,6 +95,17 @@ test "digging where there's no pot opens a pit, which she can fill or bury in" {
   expect game.shore.pits.is_empty() and game.stamp() == "Mon 08:35"
 }
 
+test "nothing that she does without the spade opens a pit, fills one or changes the heat" {
+  var game = Game.new(1)
+  game.play([:walk(:north)])
+  if each(false, true) { game.play([:dig]) }
+
+  var left_alone = copy game.shore
+  game.play([:mark, :mark, :probe, :write("rain?"), :wait, :walk(:north), :walk(:south), :sleep])
+  while left_alone.now < game.now() { left_alone.pass_turn() }
+  expect game.shore.pits == left_alone.pits and game.shore.heats == left_alone.heats
+}
+
 test "a pot can be lifted from under the flood, but not buried there" {
   var game = Game.new(1)
   game.go_to_the_water()

@@ -63,6 +63,19 @@ pub spec fn has_felt_the_ground(pot: Pot, past: [List<Heat>]) -> Bool {
     }
 }
 
+// Whether the whole shore's heat changed by the one rule during `turn`, with just these pits open.
+pub spec fn Shore.followed_the_rule(self, turn: Turn, pits: [Place]) -> Bool {
+  before = @past.get(turn - first_turn) else return false
+  after = @past.get(turn - first_turn + 1) else return false
+  before.size == grid.size and after.size == grid.size and every place in 0..grid.size {
+    after[place] == heat.after_turn(before[place], causes(@land, @weather, pits, place, turn))
+  }
+}
+
+pub spec fn with_pit(pits: [Place], place: Place) -> [Place] {
+  if pits.has(place) { pits } else { pits + [place] }
+}
+
 pub fn Shore.new(edit rng: random.Rng) -> Shore {
   Shore.of(Land.new(edit rng), Weather.new(edit rng))
 }
