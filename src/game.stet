@@ -1,4 +1,6 @@
 // The baker on her shore, and all that she can do. This module knows nothing about the screen.
+part game_rules
+
 import random
 import ./clock { Turn, last_turn, turns_per_hour }
 import ./grid { Direction, Place }
@@ -103,6 +105,13 @@ pub fn Game.is_over(self) -> Bool {
 pub fn Game.act(edit self, action: Action) -> Outcome {
   claim if fails { identical(self, old self) }
 
+  // Each action takes just its own time, and only a step or sleep moves her.
+  claim if succeeds {
+    @minute() == (old self).minute() + (old self).minutes_for(action)
+  }
+
+  claim if succeeds { @place == (old self).destination(action) }
+
   // Neither the past nor the notebook is ever rewritten.
   claim (old @shore.past).is_prefix_of(@shore.past)
   claim (old @notebook.entries).is_prefix_of(@notebook.entries)
@@ -113,7 +122,7 @@ pub fn Game.act(edit self, action: Action) -> Outcome {
   claim every place: Place {
     @shore.pits.has(place)
       == if uses_spade and place == old @place {
-        action is :dig and not (old @shore.pits).has(place) and not (old @shore).has_pot(place)
+        action is :dig and not (old @shore.pits).has(place) and not (old self).is_on_a_pot()
       } else {
         (old @shore.pits).has(place)
       }
@@ -174,8 +183,6 @@ pub fn Game.act(edit self, action: Action) -> Outcome {
     :sleep => @sleep()
   }
 }
-
-spec fn is_same_pot(a: Pot, b: Pot) -> Bool { a.place == b.place and a.buried_at == b.buried_at }
 
 fn Game.walk(edit self, direction: Direction) -> Outcome {
   proved require @on_board is none

@@ -118,6 +118,26 @@ test "a pot can be lifted from under the flood, but not buried there" {
   expect game.act(:dig) fails :flooded
 }
 
+fn Game.minutes_taken(edit self, action: Action) -> Int {
+  before = @now()
+  _ = @act(action)
+  5 * (@now() - before)
+}
+
+test "floodwater doubles the time to step into it, and to lift a pot from it" {
+  var game = Game.new(1)
+  game.go_to_the_water()
+  game.play([:bury, :walk(:south)])
+  expect game.minutes_taken(:walk(:north)) == 5
+  expect game.minutes_taken(:dig) == 10
+
+  game.play([:keep, :bury, :sleep, :sleep])
+  game.go_to_the_water()
+  game.play([:walk(:south)])
+  expect game.minutes_taken(:walk(:north)) == 10
+  expect game.minutes_taken(:dig) == 20
+}
+
 // The claims say that a pot stays put. This is the other half: she can always go and get it.
 test "a pot that's buried anywhere can be fetched on any later day" (
   seed: u32,

@@ -23,6 +23,14 @@ pub fn column_of(place: Place) -> Int { place % columns }
 pub fn row_of(place: Place) -> Int { place / columns }
 
 pub fn step(place: Place, direction: Direction) -> Place? {
+  // A step goes to the next place that way, and never off an edge or around it.
+  claim match direction {
+    :north => if place < 26 { result is none } else { result == place - 26 }
+    :south => if place >= 16 * 26 { result is none } else { result == place + 26 }
+    :west => if place % 26 == 0 { result is none } else { result == place - 1 }
+    :east => if place % 26 == 25 { result is none } else { result == place + 1 }
+  }
+
   at(column_of(place) + direction.columns, row_of(place) + direction.rows)
 }
 
