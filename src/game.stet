@@ -98,11 +98,14 @@ pub fn Game.now(self) -> Turn { @shore.now }
 pub fn Game.is_dark(self) -> Bool { not (dawn_hour <= clock.hour_of(@now()) < dusk_hour) }
 
 pub fn Game.is_over(self) -> Bool {
+  claim result == @has_ended()
+
   @on_board is none and (@now() == last_turn or @orders.are_settled(@now()))
 }
 
 // Fails with a Refusal, and changes nothing, if she can't do that now.
 pub fn Game.act(edit self, action: Action) -> Outcome {
+  claim succeeds == (old self).allows(action)
   claim if fails { identical(self, old self) }
 
   // Each action takes just its own time, and only a step or sleep moves her.

@@ -49,6 +49,27 @@ test "there's no time to probe five minutes before the feast" {
   expect game.stamp() == "Sat 17:55"
 }
 
+test "a job that's begun before dark is finished, and its loaf is dealt with" {
+  var game = Game.new(1)
+  game.play([:walk(:north), :bury, :sleep] + List.filled(13, Action.wait))
+  game.play(List.filled(5, Action.probe) + [:walk(:north)])
+  expect game.act(:dig) == :lifted and game.stamp() == "Tue 21:05"
+  expect game.act(:sleep) fails :hands_full
+  game.play([:write("late"), :keep])
+  expect game.act(each(Action.walk(:north), :probe, :bury, :dig, :mark, :wait)) fails :dark
+}
+
+test "a refusal gives its real reason" {
+  var game = Game.new(1)
+  expect game.act(:mark) fails :hut_floor
+  expect game.act(:dig) fails :hut_floor
+  expect game.act(:give(0)) fails :no_loaf
+  expect game.act(:keep) fails :no_loaf
+  game.play([:walk(:north), :bury, :dig])
+  expect game.act(:give(0)) fails :inedible
+  expect game.act(:give(each(-1, 3, 10))) fails :not_open
+}
+
 // Leaves her at the last place before the lake, due north of the hut.
 fn Game.go_to_the_water(edit self) {
   expect @play(List.filled(grid.rows, Action.walk(:north))) fails :deep_water

@@ -45,3 +45,35 @@ spec fn Game.minutes_for(self, action: Action) -> Int {
     :sleep => min(minute_of(@today() + 1, 7), feast_minute()) - @minute()
   }
 }
+
+spec fn Game.is_daytime(self) -> Bool {
+  minute_of(@today(), 7) <= @minute() < minute_of(@today(), 21)
+}
+
+// A loaf that's cut as the feast begins can still be given.
+spec fn Game.has_ended(self) -> Bool {
+  is_any_order_left = any order in @orders.all { order.stars is none and @shore.now <= order.due }
+  @on_board is none and (@minute() == feast_minute() or not is_any_order_left)
+}
+
+spec fn Game.allows(self, action: Action) -> Bool {
+  if @has_ended() or @minute() + @minutes_for(action) > feast_minute() { return false }
+  can_work = @on_board is none and @is_daytime()
+  is_outdoors = @place != @shore.land.hut
+  can_break_ground = is_outdoors and not @is_flooded(@place)
+  match action {
+    :walk(_) => can_work and @destination(action) is some(next) and @shore.land.at(next).height > 0
+    :probe | :wait => can_work
+    :bury => can_work and can_break_ground and not @is_on_a_pot() and @full_pots > 0
+    :dig => can_work and (can_break_ground or @is_on_a_pot() or @shore.pits.has(@place))
+    :mark => can_work and (is_outdoors or @stones.has(@place))
+    :give(index) => @on_board is some(pot)
+      and Loaf.of(pot.temperatures).is_edible()
+      and @orders.all.get(index) is some(order)
+      and order.stars is none
+      and order.placed <= @shore.now <= order.due
+    :keep => @on_board is not none
+    :write(_) => true
+    :sleep => @on_board is none
+  }
+}
