@@ -79,6 +79,10 @@ pub type Game {
   // No pot is ever lost.
   claim @full_pots + @empty_pots + @shore.pots.size == pot_count
 
+  // No pot is hidden under another, or under the hut.
+  claim @shore.pots.all_distinct(pot => pot.place)
+  claim every pot in @shore.pots { pot.place != @shore.land.hut }
+
   // Every reading in the notebook is the heat that its place had at the time that it gives.
   claim every entry in @notebook.entries {
     if entry.note is :reading(found) { shore.had_heat(@shore.past, entry.turn, entry.place, found) }
@@ -144,6 +148,14 @@ pub fn Game.act(edit self, action: Action) -> Outcome {
         == Entry { turn: @shore.now, place: @place, note: :reading(@shore.heats[@place]) }
   }
 
+  // The notebook gets one true line for each probe, burial, loaf or remark, and no others.
+  claim @notebook.entries
+    == if succeeds and @note_after(action) is some(note) {
+      old @notebook.entries + [Entry { turn: @shore.now, place: @place, note }]
+    } else {
+      old @notebook.entries
+    }
+
   // A pot stays where it was buried, unless she digs there. Then it's on the board.
   claim every pot in old @shore.pots {
     (any kept in @shore.pots { is_same_pot(pot, kept) })
@@ -151,6 +163,50 @@ pub fn Game.act(edit self, action: Action) -> Outcome {
         and pot.place == @place
         and @on_board is some(cut)
         and is_same_pot(pot, cut))
+  }
+
+  // Only burying adds a pot. It's under her feet, and its record starts once it's covered.
+  claim if succeeds and action is :bury {
+    @shore.pots.has(Pot { place: @place, buried_at: @shore.now })
+  }
+
+  claim every pot in @shore.pots {
+    (any earlier in old @shore.pots { is_same_pot(pot, earlier) })
+      or (action is :bury and pot.place == @place)
+  }
+
+  // Digging over a pot always lifts it, and its loaf stays on the board until it's used, just once.
+  spec lifts = succeeds and action is :dig and (old self).is_on_a_pot()
+  claim if lifts {
+    @on_board is some(cut) and cut.place == @place and not @is_on_a_pot()
+  } else if succeeds and action is :give(_) | :keep {
+    @on_board is none
+  } else {
+    @on_board == old @on_board
+  }
+
+  // A lifted pot stays empty until she comes home.
+  claim if succeeds and action is :walk(_) | :sleep and @place == @shore.land.hut {
+    @empty_pots == 0
+  } else {
+    @empty_pots == old @empty_pots + if lifts { 1 } else { 0 }
+  }
+
+  // A stone stands until she tips it over, or lifts the pot under it.
+  claim every place: Place {
+    @stones.has(place)
+      == if succeeds and action is :mark and place == @place {
+        not (old @stones).has(place)
+      } else {
+        (old @stones).has(place) and not (lifts and place == @place)
+      }
+  }
+
+  // A loaf that she gives fills the order that she named.
+  claim if succeeds and action is :give(index) {
+    @orders.all.get(index) is some(order)
+      and order.stars is some(stars)
+      and result == :gave(order, stars)
   }
 
   // An order changes only when it's open and she gives it the loaf from the board.

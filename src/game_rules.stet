@@ -77,3 +77,14 @@ spec fn Game.allows(self, action: Action) -> Bool {
     :sleep => @on_board is none
   }
 }
+
+// What belongs in the notebook, now that this action has been done.
+spec fn Game.note_after(self, action: Action) -> Note? {
+  match action {
+    :probe => Note.reading(@shore.heats[@place])
+    :bury => Note.buried
+    :dig if @on_board is some(pot) => Note.lifted(pot.buried_at, Loaf.of(pot.temperatures))
+    :write(words) => Note.remark(words)
+    else => none
+  }
+}
