@@ -39,6 +39,22 @@ pub fn Loaf.of(temperatures: [Heat]) -> Loaf {
   // Every turn is counted, however long the pot was down.
   claim result.baking == temperatures.sum(each => max(each - 60_000, 0)) / 12_000
 
+  // These are the recipes that the help page and the cutting board give her.
+  claim match result.crumb {
+    :raw => result.baking < 120
+    :gummy => 120 <= result.baking < 240
+    :golden => 240 <= result.baking < 400
+    :brown => 400 <= result.baking < 600
+    :dark => 600 <= result.baking < 900
+    :brick => 900 <= result.baking
+  }
+
+  spec scorching = temperatures.sum(each => max(each - 100_000, 0)) / 12_000
+  claim (result.crust == :soft) == (scorching < 15)
+    and (result.crust == :burnt) == (scorching >= 200)
+  claim result.is_sweet == (temperatures.count(each => 60_000 <= each < 85_000) >= 14 * 12)
+  claim result.is_soggy == (temperatures.count(each => each < 45_000) >= 3 * 12)
+
   // No loaf is baked by ground that was never hot, or burnt by ground that never boiled.
   claim if temperatures.all(each => each <= 60_000) { result.crumb == :raw }
   claim if temperatures.all(each => each <= 100_000) { result.crust == :soft }
@@ -75,7 +91,11 @@ table crust_after(scorching: Int) -> Crust {
   else     => :burnt
 }
 
-pub fn Loaf.is_edible(self) -> Bool { @crumb.is_edible and @crust != :burnt }
+pub fn Loaf.is_edible(self) -> Bool {
+  claim result == (@crumb is :golden | :brown | :dark and @crust is :soft | :crusty)
+
+  @crumb.is_edible and @crust != :burnt
+}
 
 // As in "brown, sweet".
 pub fn Loaf.summary(self) -> Text {

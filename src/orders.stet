@@ -67,6 +67,16 @@ pub fn Wish.words(self) -> Text {
 // A loaf loses a star for each shade that it's off, for a missing touch and for being soggy, but
 // anything that can be eaten earns one.
 pub fn Wish.stars_for(self, loaf: Loaf) -> Stars? {
+  claim (result is none) == not loaf.is_edible()
+
+  // Three stars go to just the loaf that was asked for, and always to that.
+  claim (result == 3)
+    == (loaf.is_edible()
+      and loaf.crumb == @crumb
+      and not loaf.is_soggy
+      and (@touch != :sweet or loaf.is_sweet)
+      and (@touch != :crusty or loaf.crust == :crusty))
+
   has_touch = match @touch {
     none => true
     some(:sweet) => loaf.is_sweet
@@ -84,6 +94,11 @@ pub fn Order.is_open(self, now: Turn) -> Bool { @stars is none and @placed <= no
 
 // Returns the indexes of the orders that can be filled now.
 pub fn Orders.open(self, now: Turn) -> List<Size> {
+  claim every index in result { index < @all.size }
+  claim every index, order in @all {
+    result.has(index) == (order.stars is none and order.placed <= now <= order.due)
+  }
+
   List.filled_by(@all.size, index => Size(index)).filter(index => @all[index].is_open(now))
 }
 

@@ -15,6 +15,33 @@ test "a star is lost for each fault, down to one" {
   expect Wish { crumb: :dark, touch: :crusty }.stars_for(Loaf { ..brown, is_soggy: true }) == 1
 }
 
+test "each shade that it's off is a fault, whether it's too pale or too dark" {
+  expect Wish { crumb: :dark }.stars_for(brown) == 2
+  expect Wish { crumb: :dark }.stars_for(Loaf { ..brown, crumb: :golden }) == 1
+  expect Wish { crumb: :golden }.stars_for(Loaf { ..brown, crumb: :dark }) == 1
+}
+
+test "faults of different kinds add up" {
+  crusty = Wish { crumb: :brown, touch: :crusty }
+  expect crusty.stars_for(brown) == 2 and crusty.stars_for(Loaf { ..brown, is_soggy: true }) == 1
+  expect crusty.stars_for(Loaf { ..brown, crumb: :dark }) == 1
+  expect Wish { crumb: :dark }.stars_for(Loaf { ..brown, is_soggy: true }) == 1
+}
+
+test "the score is the stars of all the orders together" {
+  var orders = orders_of(1)
+  for index in 0..3 { _ = orders.fill(index, brown, clock.at(1, 9)) }
+  expect orders.stars() == 2 + 3 + 2
+}
+
+// The screens give only the day.
+test "every order is due at 18:00, on a later day than it's placed" (seed: u32) {
+  for order in orders_of(seed).all {
+    expect clock.stamp(order.due).ends_with(" 18:00")
+    expect clock.day_of(order.due) > clock.day_of(order.placed)
+  }
+}
+
 test "nobody takes a loaf that can't be eaten" {
   loaf = each(
     Loaf { ..brown, crust: :burnt },
