@@ -37,6 +37,19 @@ expect stamp(at(1, 0) - 1) == "Mon 23:55"
 expect stamp(last_turn) == "Sat 18:00"
 expect span(37) == "3h05"
 
+test "each turn's stamp is five minutes after the last" {
+  var turn = 0
+  for day in ["Mon", "Tue", "Wed", "Thu", "Fri", "Sat"] {
+    for hour in 0..24 {
+      for minute in 0..60 by 5 {
+        if turn > last_turn { return }
+        expect stamp(turn) == "{day} {hour.zero_pad(2)}:{minute.zero_pad(2)}"
+        turn += 1
+      }
+    }
+  }
+}
+
 test "no two turns have the same stamp" {
   var stamps = Set<Text>()
   for turn in 0..=last_turn { stamps.add(stamp(turn)) }

@@ -16,9 +16,16 @@ pub fn Notebook.add(edit self, take entry: Entry) { @entries.push(entry) }
 
 // Returns when each reading at this place was taken and what it was, the oldest first.
 pub fn Notebook.readings_at(self, place: Place) -> List<(Turn, Heat)> {
+  claim result.last() == @latest_reading(place)
+
   @entries.filter_map(entry => {
     if entry.place == place and entry.note is :reading(found) { (entry.turn, found) } else { none }
   })
+}
+
+pub spec fn Notebook.latest_reading(self, place: Place) -> (Turn, Heat)? {
+  entry = try @entries.last_where(each => each.place == place and each.note is :reading(_))
+  if entry.note is :reading(found) { (entry.turn, found) } else { none }
 }
 
 pub fn Entry.line(self) -> Text {

@@ -184,6 +184,11 @@ fn headline(game: Game) -> Text {
 }
 
 fn underfoot(game: Game) -> Text {
+  // It gives her latest reading here, with the time that it was taken.
+  claim if game.notebook.latest_reading(game.place) is some((turn, found)) {
+    result.ends_with(" {heat.text(found)} on {clock.stamp(turn)}.")
+  }
+
   (shore, place) = (game.shore, game.place)
   what = if place == shore.land.hut { "your hut" } else { surface_name(shore.surface(place)) }
   steam = if shore.is_steaming(place) { ", steaming" } else { "" }

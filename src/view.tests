@@ -46,6 +46,27 @@ test "a reading is told, and is still in the notebook with its time a day later"
   expect player.press("zyn").contains("Mon 08:20  P15  thermometer {shown}")
 }
 
+fn line_under_the_map(screen: Str) -> Text { screen.lines()[1 + map.height].trim_end() }
+
+fn Player.heat_here(self) -> Text { heat.text(@app.game.shore.heats[@app.game.place]) }
+
+test "the line under the map gives the latest reading here, with the time that it was taken" {
+  var player = Player.new()
+  _ = player.press("{to_the_oven}p")
+  first = player.heat_here()
+  expect line_under_the_map(player.press("dww")).ends_with(" {first} on Mon 08:45.")
+
+  _ = player.press("p")
+  second = player.heat_here()
+  expect second != first
+  expect line_under_the_map(player.press("k")).ends_with("above the lake.")
+  expect line_under_the_map(player.press("zy{to_the_oven}")).ends_with(" {second} on Mon 10:10.")
+
+  notebook = player.press("n")
+  expect notebook.lines()[1].contains("Mon 08:45  R12  thermometer {first}")
+  expect notebook.lines()[2].contains("Mon 10:10  R12  thermometer {second}")
+}
+
 test "t hides the readings on the map, and shows them again" {
   probed_row = 16
   expect screen_after("kkpk").lines()[probed_row] != screen_after("kkpkt").lines()[probed_row]

@@ -1,0 +1,90 @@
+import ./game { Action }
+
+fn play(edit game: Game, actions: [Action]) {
+  for action in actions { _ = game.act(action) }
+}
+
+// She stands at R12 on shore 1, where a channel comes near the surface.
+fn at_the_oven() -> Game {
+  var game = Game.new(1)
+  play(edit game, List.filled(2, Action.walk(:east)) + List.filled(5, Action.walk(:north)))
+  game
+}
+
+fn drawn(game: Game, layer: Layer) -> Frame {
+  var frame = Frame.new((width, height))
+  draw(edit frame, game, layer, beat: 0)
+  frame
+}
+
+// Finds a place such as "R12" as she would, by the letters and numbers at the map's edges.
+fn shown_at(game: Game, name: Str, layer: Layer = :readings) -> Text {
+  text = drawn(game, layer).text()
+  lines = text.lines()
+  column = lines[0].find(name[0]) else panic("there's no such column")
+  line = lines.first_where(each => each.starts_with(name[1..].pad_start(2)))
+    else panic("there's no such row")
+
+  chars = line.pad_end(width).char_list()
+  "{chars[column]}{chars[column + 1]}".trim()
+}
+
+fn probe_degrees(edit game: Game) -> Text {
+  :probed(found) = game.act(:probe) else panic("she didn't probe")
+  "{found / 1000}"
+}
+
+test "the map shows a place's latest reading, however the ground has changed since" {
+  var game = at_the_oven()
+  first = probe_degrees(edit game)
+  play(edit game, [:dig, :wait])
+  coldest = probe_degrees(edit game)
+  play(edit game, [:dig, :wait])
+  latest = probe_degrees(edit game)
+  play(edit game, [:walk(:west)])
+  beside = probe_degrees(edit game)
+  play(edit game, [:sleep])
+
+  expect Set.of([first, coldest, latest, beside]).size == 4
+  expect shown_at(game, "R12") == latest and shown_at(game, "Q12") == beside
+  expect shown_at(game, "R12", :heat) != latest
+}
+
+test "a reading fades after six hours, and a new one is fresh again" {
+  var game = at_the_oven()
+  place = game.place
+  for _ in 0..2 {
+    play(edit game, [:probe])
+    (taken, found) = (game.now(), game.shore.heats[place])
+    play(edit game, [:walk(:south)])
+    while game.now() < taken + 6 * 12 - 1 { play(edit game, [:walk(:east), :walk(:west)]) }
+    play(edit game, [:walk(:east)])
+    fresh = tile_at(game, place, :readings, 0)
+    expect fresh == reading_tile(place, found, is_fresh: true)
+    play(edit game, [:walk(:west)])
+    faded = tile_at(game, place, :readings, 0)
+    expect faded.glyph == fresh.glyph and faded.ground.red < fresh.ground.red
+    play(edit game, [:sleep, :walk(:east), :walk(:east)] + List.filled(5, Action.walk(:north)))
+  }
+}
+
+test "a reading on the map is in whole degrees, and fits two columns" {
+  glyphs = [-6200, 7000, 99_999, 100_000].map(found => reading_tile(0, found, true).glyph)
+  expect glyphs == ["-6", " 7", "99", "++"]
+}
+
+test "she and her stone are drawn at the place that the notebook names" {
+  var game = at_the_oven()
+  play(edit game, [:probe, :mark])
+  expect game.notebook.entries[0].line().contains("R12") and shown_at(game, "R12") == "@"
+  play(edit game, [:walk(:north)])
+  expect shown_at(game, "R12") == "▲" and shown_at(game, "R11") == "@"
+}
+
+test "until she probes, the map gives no heat away" {
+  game = at_the_oven()
+  expect drawn(game, :readings).runs() == drawn(game, :scenery).runs()
+  expect every place in 0..grid.size {
+    not tile_at(game, place, :readings, 0).glyph.bytes.any(byte => byte.is_digit() or byte == '+')
+  }
+}
