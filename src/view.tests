@@ -113,6 +113,7 @@ test "a lifted loaf is cut, and stays on the board until she decides" {
 
 // From the hut to R12, where a channel comes near the surface.
 const to_the_oven = "llkkkkk"
+const to_the_hut = "jjjjjhh"
 
 test "a loaf that's baked overnight fills an order" {
   var player = Player.new()
@@ -121,6 +122,61 @@ test "a loaf that's baked overnight fills an order" {
   expect screen.contains("R12: brown") and screen.contains("★★★")
   expect player.press("2").contains("Grandmother") and player.app.game.orders.stars() == 3
   expect player.app.game.orders.open(player.app.game.now()) == [0, 2, 3, 4]
+}
+
+// From the hut in the morning: she buries a pot at 18:00, and cuts a good loaf the next day.
+const bake_overnight: Text = "{to_the_oven}wwwwwwwwwwwbz{to_the_oven}d"
+
+test "a number gives the loaf to the customer beside it, for the stars that are shown" {
+  set_time_limit(120s)
+
+  // As orders are filled or lapse, the numbers stop matching their places in the week's list.
+  (earlier, offers) = each(
+    ("", 5),
+    ("zy", 5),
+    ("zyzyzyzy", 2),
+    ("{bake_overnight}3{to_the_hut}", 4),
+    ("{bake_overnight}4{to_the_hut}", 4),
+  )
+  var player = Player.new()
+  screen = player.press(earlier + bake_overnight)
+  expect screen.count("give it to") == offers and screen.contains("x  eat it yourself")
+
+  number = each(0..=6)
+  before = copy player.app.game
+  _ = player.press("{number}")
+  after = player.app.game
+  if not (1 <= number <= offers) {
+    expect after.orders == before.orders and after.on_board == before.on_board
+    return
+  }
+
+  offer = screen.lines().first_where(line => line.starts_with(" {number}  give it to"))
+    else panic("{number} isn't offered")
+
+  for index, order in after.orders.all {
+    if offer.contains(order.customer) {
+      expect order.stars == offer.count("★") and offer.contains(order.wish.words())
+      expect player.app.message.contains("{offer.words().last() else ""} {order.customer} ")
+    } else {
+      expect order == before.orders.all[index]
+    }
+  }
+
+  expect after.orders.stars() == before.orders.stars() + offer.count("★")
+}
+
+test "a loaf that she eats herself fills no order" {
+  var player = Player.new()
+  expect player.press("{bake_overnight}x").contains("You eat it warm")
+  expect player.app.game.orders.stars() == 0
+}
+
+test "a loaf that's cut just as the feast begins can still be given" {
+  var player = Player.new()
+  _ = player.press("zy".repeat(5) + "{to_the_oven}b" + "w".repeat(10) + "pppppd")
+  expect player.app.game.now() == clock.last_turn
+  expect player.press("1").contains("THE FEAST") and player.app.game.orders.stars() > 0
 }
 
 test "a raw loaf isn't offered to anyone" {
