@@ -10,6 +10,8 @@ test "the board tells of a night that the lake came in" {
     expect board.contains(part)
   }
 
+  expect board.lines()[10].words().list()[1..] == ["Mon", "12:00", "Tue", "08:00"]
+
   // The row for 75° to 90° is full for the first three quarters of the bake.
   expect board.lines()[4].trim_end().ends_with("90° " + "█".repeat(33))
 }

@@ -42,6 +42,9 @@ test "every order is due at 18:00, on a later day than it's placed" (seed: u32) 
   }
 }
 
+expect Wish { crumb: :dark }.words() == "dark"
+expect Wish { crumb: :golden, touch: :crusty }.words() == "golden crusty"
+
 test "nobody takes a loaf that can't be eaten" {
   loaf = each(
     Loaf { ..brown, crust: :burnt },

@@ -123,6 +123,27 @@ test "a pit cools its own ground and its neighbors and nothing else, until it's 
   expect whole.heats[pit] - dug.heats[pit] < degree
 }
 
+test "an open pit cools its neighbor by about a tenth, as the help says" {
+  var dug = shore_under(:frost), whole = shore_under(:frost)
+  oven = dug.hottest(600, 9000)
+  dug.open_pit(oven - grid.columns)
+  dug.pass_hours(12)
+  whole.pass_hours(12)
+  expect 85 < 100 * dug.heats[oven] / whole.heats[oven] < 95
+}
+
+test "a buried pot changes neither the ground's heat nor how it looks" {
+  var baking = shore_under(:snow), bare = shore_under(:snow)
+  for place in 0..grid.size by 7 { baking.bury(place) }
+  baking.pass_hours(12)
+  bare.pass_hours(12)
+  expect baking.heats == bare.heats
+  expect every place in 0..grid.size {
+    baking.surface(place) == bare.surface(place)
+      and baking.is_steaming(place) == bare.is_steaming(place)
+  }
+}
+
 test "on the first morning, melted snow and steam mean real warmth" (seed: u32) {
   var rng = random.new(seed)
   shore = Shore.new(edit rng)

@@ -31,6 +31,30 @@ test "the arrows and hjkl both walk" {
   expect screen_after(up) == screen_after("k") and screen_after(up).contains("Mon 08:05")
 }
 
+test "each arrow and each of hjkl goes its own way" {
+  (letter, arrow, place) = each(
+    ("k", up, "P15:"),
+    ("j", "\x1b[B", "P17:"),
+    ("h", "\x1b[D", "O16:"),
+    ("l", "\x1b[C", "Q16:"),
+  )
+  expect line_under_the_map(screen_after("k" + each(letter, arrow))).starts_with(place)
+}
+
+test "the game stands still while she reads, is asked something or does nothing" {
+  var player = Player.new()
+  _ = player.press("{to_the_oven}bskdp")
+  before = copy player.app.game
+  _ = player.press(
+    each("", "t", "1x", "nkpbdszn", "?kpbdswz?", "zkpbdswn", "qkpbdswzn", "nwkpd\x1b")
+  )
+  player.session.advance(1h)
+  _ = player.press("")
+  after = player.app.game
+  expect after.now() == before.now() and after.place == before.place
+  expect after.stones == before.stones and after.notebook == before.notebook
+}
+
 test "she's told why she can't go on" { expect screen_after("j").contains("lava field") }
 
 test "a small window says so, and time stands still in it" {
