@@ -36,12 +36,23 @@ pub fn after_turn(heat: Heat, causes: Causes) -> Heat {
 
   claim result >= min(heat, min(causes.air, cold_water))
 
+  // The causes account for the whole change, apart from rounding of less than 0.004°.
+  claim -40_000 < 10_000 * (result - heat) - pull_on(heat, causes) < 40_000
+
   heat
     + share(max(causes.spring_water - heat, 0), causes.spring)
     + share(causes.air - heat, air_pull)
     - share(max(heat - cold_water, 0), causes.rain)
     - share(max(heat - cold_water, 0), causes.lake)
     - share(max(heat - causes.air, 0), causes.digging)
+}
+
+// Each cause's pull times the gap that it's closing, added up with no rounding.
+spec fn pull_on(heat: Heat, causes: Causes) -> Int {
+  spring = if heat < causes.spring_water { causes.spring } else { 0 }
+  water = if heat > 3000 { causes.rain + causes.lake } else { 0 }
+  air = air_pull + if heat > causes.air { causes.digging } else { 0 }
+  spring * (causes.spring_water - heat) + water * (3000 - heat) + air * (causes.air - heat)
 }
 
 fn share(gap: Int, pull: Pull) -> Int { gap * pull / 10_000 }
