@@ -109,6 +109,7 @@ pub fn Game.is_over(self) -> Bool {
 
 // Fails with a Refusal, and changes nothing, if she can't do that now.
 pub fn Game.act(edit self, action: Action) -> Outcome {
+  claim never panics
   claim succeeds == (old self).allows(action)
   claim if fails { identical(self, old self) }
 
@@ -403,6 +404,7 @@ fn Game.need_time(self, turns: Int) {
 fn Game.pass(edit self, turns: Int) {
   proved require @on_board is none
 
+  claim (old @shore.past).is_prefix_of(@shore.past)
   claim @shore.now == old @shore.now + max(turns, 0) and @shore.pits == old @shore.pits
   claim identical(@shore.land, old @shore.land) and identical(@shore.weather, old @shore.weather)
   claim every turn in old @shore.now..@shore.now { @shore.followed_the_rule(turn, @shore.pits) }

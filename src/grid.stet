@@ -43,6 +43,20 @@ pub fn distance(a: Place, b: Place) -> Int {
   max((column_of(a) - column_of(b)).abs(), (row_of(a) - row_of(b)).abs())
 }
 
+// Each neighbor has its own cell in the square of nine around `center`.
+pub proof fn few_are_neighbors(places: [Place], center: Place) {
+  require places.all_distinct(place => place)
+
+  claim places.count(place => distance(place, center) == 1) <= 9
+
+  near = places.filter(place => distance(place, center) == 1)
+  pigeonhole_in_range(near, place => cell_around(center, place), 0, 9)
+}
+
+spec fn cell_around(center: Place, place: Place) -> Int {
+  3 * (row_of(place) - row_of(center) + 1) + column_of(place) - column_of(center) + 1
+}
+
 pub fn column_name(column: Int) -> Text { "{Char(u8(Int('A') + column))}" }
 
 // As in "K7".

@@ -4,12 +4,13 @@ import random
 import ./grid { Place }
 import ./heat { Heat, Pull, degree }
 import ./springs { Spring }
+import ./weather { Level }
 
 pub type Plant = moss | birch
 
 pub data Patch {
-  // Millimeters above where the lake stood as the week began. The lake's bed is at 0 or below.
-  height: Int,
+  // The lake's bed is at 0 or below.
+  height: Level,
   // The spring whose channel is nearest, and how hard that pulls at its full flow.
   spring: Spring,
   flow: Pull,

@@ -12,6 +12,8 @@ const seep_height = 120
 const deepest_snow = 120
 const thin_snow = 20
 
+type SnowDepth = Int where 0 <= it <= deepest_snow
+
 pub type Surface = lake | flood | pit | snow | slush | moss | birch | sand | earth
 
 // `temperatures` has one for each turn since the pot was buried.
@@ -22,7 +24,7 @@ pub type Shore {
   pub readonly weather: Weather,
   pub readonly now: Turn,
   pub readonly heats: List<Heat>,
-  snow: List<Int>,
+  snow: List<SnowDepth>,
   pub readonly pits: List<Place> = [],
   pub readonly pots: List<Pot> = [],
   // The heat of every place at every turn so far. Only the claims read it, so it's never stored.
@@ -30,6 +32,9 @@ pub type Shore {
 } where heats.size == grid.size and snow.size == grid.size
   claim @now >= first_turn and @past.size == @now - first_turn + 1
   claim @past[@now - first_turn] == @heats
+
+  // No pit counts twice.
+  claim @pits.all_distinct(pit => pit)
 
   // Every pot has felt every turn since it was buried, just as its ground did.
   claim every pot in @pots { has_felt_the_ground(pot, @past) }
@@ -67,6 +72,7 @@ pub spec fn has_felt_the_ground(pot: Pot, past: [List<Heat>]) -> Bool {
 pub spec fn Shore.followed_the_rule(self, turn: Turn, pits: [Place]) -> Bool {
   before = @past.get(turn - first_turn) else return false
   after = @past.get(turn - first_turn + 1) else return false
+  if not pits.all_distinct(pit => pit) { return false }
   before.size == grid.size and after.size == grid.size and every place in 0..grid.size {
     after[place] == heat.after_turn(before[place], causes(@land, @weather, pits, place, turn))
   }
@@ -82,7 +88,7 @@ pub fn Shore.new(edit rng: random.Rng) -> Shore {
 
 // Returns the shore as she finds it on Monday morning, long after its heat has settled.
 pub fn Shore.of(take land: Land, take weather: Weather) -> Shore {
-  var heats = List<Heat>(), snow = List<Int>()
+  var heats = List<Heat>(), snow = List<SnowDepth>()
   for place in 0..grid.size {
     usual = causes(land, weather, [], place, first_turn)
     var settled: Heat = 0
@@ -110,6 +116,8 @@ fn Shore.next_heat(self, place: Place) -> Heat {
 }
 
 fn causes(land: Land, weather: Weather, pits: [Place], place: Place, turn: Turn) -> Causes {
+  proved require pits.all_distinct(pit => pit)
+
   // The spring is this place's own, and both it and the air are as they are at this very turn.
   claim result.spring_water == land.at(place).spring.water
   claim result.spring == land.at(place).flow * land.at(place).spring.strength(turn) / 100
@@ -137,10 +145,13 @@ fn lake_pull(above_water: Int) -> Pull {
 
 // An open pit lets out its own heat quickly, and a little of its neighbors'.
 fn digging_pull(pits: [Place], place: Place) -> Pull {
+  proved require pits.all_distinct(pit => pit)
+
+  proof grid.few_are_neighbors(pits, place)
   if pits.has(place) { 300 } else { 45 * pits.count(pit => grid.distance(pit, place) == 1) }
 }
 
-fn Shore.next_snow(self, place: Place) -> Int {
+fn Shore.next_snow(self, place: Place) -> SnowDepth {
   if @above_water(place) <= 0 or @pits.has(place) { return 0 }
   sky = @weather.at(@now).sky
   (depth, most) = (@snow[place], snow_that_can_lie(@heats[place], @land.at(place).thaw))
@@ -149,7 +160,7 @@ fn Shore.next_snow(self, place: Place) -> Int {
   max(depth - melted + fallen, 0)
 }
 
-fn snow_that_can_lie(ground: Heat, thaw: Heat) -> Int {
+fn snow_that_can_lie(ground: Heat, thaw: Heat) -> SnowDepth {
   if ground >= thaw { 0 } else if ground >= thaw * 2 / 3 { thin_snow } else { deepest_snow }
 }
 

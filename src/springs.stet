@@ -3,7 +3,14 @@ import random
 import ./clock { Turn, turns_per_hour }
 import ./heat { Heat, degree }
 
-pub type Habit = steady | pulsing(period: Int, phase: Int) | fading(from: Turn) | waking(from: Turn)
+// In turns.
+pub type Period = Int where 1 <= it <= clock.last_turn
+
+pub type Habit =
+  | steady
+  | pulsing(period: Period, phase: Turn)
+  | fading(from: Turn)
+  | waking(from: Turn)
 
 // The water is under pressure, so it can be above boiling.
 pub data Spring { water: Heat, habit: Habit }

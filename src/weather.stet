@@ -11,8 +11,13 @@ pub table Sky | title: Str   | air: Int | rainfall: Int | snowfall: Int {
   downpour    | "downpour"   | 5        | 5             | 0
 }
 
-// `lake` is in millimeters above where the lake stood as the week began.
-pub data Hour { sky: Sky, air: Int, lake: Int }
+// Millimeters above where the lake stood as the week began. A shore rises less than 3 meters.
+pub type Level = Int where -3000 <= it <= 3000
+
+// These are the whole degrees that a Heat can hold.
+pub type Degrees = Int where -9 <= it <= 140
+
+pub data Hour { sky: Sky, air: Degrees, lake: Level }
 
 const hours_in_week = last_turn / turns_per_hour + 1
 
