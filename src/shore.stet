@@ -139,6 +139,34 @@ fn causes(land: Land, weather: Weather, pits: [Place], place: Place, turn: Turn)
   }
 }
 
+// How hard each kind of cooling pulls depends on its own cause, and on nothing else.
+pub proof fn like_causes_cool_alike(
+  land: Land,
+  weather: Weather,
+  pits: [Place],
+  place: Place,
+  turn: Turn,
+  other_pits: [Place],
+  other_place: Place,
+  other_turn: Turn,
+) {
+  require pits.all_distinct(pit => pit), other_pits.all_distinct(pit => pit)
+
+  spec here = causes(land, weather, pits, place, turn)
+  spec there = causes(land, weather, other_pits, other_place, other_turn)
+  claim if weather.at(turn).sky == weather.at(other_turn).sky { here.rain == there.rain }
+  claim if land.at(place).height - weather.at(turn).lake
+      == land.at(other_place).height - weather.at(other_turn).lake {
+    here.lake == there.lake
+  }
+
+  claim if pits.has(place) == other_pits.has(other_place)
+      and pits.count(pit => grid.distance(pit, place) == 1)
+        == other_pits.count(pit => grid.distance(pit, other_place) == 1) {
+    here.digging == there.digging
+  }
+}
+
 fn lake_pull(above_water: Int) -> Pull {
   if above_water <= 0 { 1500 } else { max(seep_height - above_water, 0) }
 }
