@@ -88,3 +88,13 @@ test "until she probes, the map gives no heat away" {
     not tile_at(game, place, :readings, 0).glyph.bytes.any(byte => byte.is_digit() or byte == '+')
   }
 }
+
+test "steam is drawn just where the ground is steaming" {
+  game = Game.new(1)
+  beat = each(0..4)
+  expect any place in 0..grid.size { game.shore.is_steaming(place) }
+  for place in 0..grid.size {
+    glyph = tile_at(game, place, :scenery, beat).glyph
+    expect (glyph.has('(') or glyph.has(')')) == game.shore.is_steaming(place)
+  }
+}

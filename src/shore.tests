@@ -154,3 +154,33 @@ test "on the first morning, melted snow and steam mean real warmth" (seed: u32) 
     }
   }
 }
+
+test "fresh snow covers cold ground, but doesn't lie on hot ground" {
+  skies = List.filled_by(last_turn / 12 + 1, hour => if hour < 20 { Sky.rain } else { Sky.snow })
+  var rng = random.new(7)
+  var shore = Shore.of(Land.new(edit rng), Weather.of_skies(skies))
+  shore.pass_hours(12)
+  expect every place in 0..grid.size { shore.surface(place) != :snow }
+
+  shore.pass_hours(24)
+  for place in 0..grid.size {
+    patch = shore.land.at(place)
+    if patch.height < 600 or patch.plant == :birch { continue }
+    if shore.heats[place] < 0 { expect shore.surface(place) == :snow }
+    if shore.heats[place] > patch.thaw + 5 * degree {
+      expect shore.surface(place) == if patch.plant == :moss { :moss } else { :earth }
+    }
+  }
+}
+
+test "a waking spring melts the snow over its channel, and uncovers its moss" {
+  var rng = random.new(3)
+  var shore = Shore.of(Land.new(edit rng), Weather.steady(:frost))
+  snowy = List.filled_by(grid.size, place => place).filter(place => {
+    shore.surface(place) == :snow and shore.land.at(place).spring.habit is :waking(_)
+  })
+
+  shore.pass_hours(72)
+  expect snowy.any(place => shore.surface(place) == :earth)
+  expect snowy.any(place => shore.surface(place) == :moss)
+}
