@@ -16,6 +16,27 @@ test "the board tells of a night that the lake came in" {
   expect board.lines()[4].trim_end().ends_with("90° " + "█".repeat(33))
 }
 
+test "a long bake is judged from its first turn to its last" {
+  board = board_for(
+    List.filled(36, Heat(30_000))
+      + List.filled(18, Heat(110_000))
+      + List.filled(1200, Heat(65_000))
+      + List.filled(12, Heat(85_000))
+  )
+  for part in ["dark, crusty, sweet, soggy", "105h30", "between 30.0° and 110.0°", "Baking: 600"] {
+    expect board.contains(part)
+  }
+}
+
+test "the tasting notes tell only of what the loaf has" {
+  (is_sweet, is_soggy, is_crusty) = (each(false, true), each(false, true), each(false, true))
+  crust: loaf.Crust = if is_crusty { :crusty } else { :soft }
+  notes = tasting_notes(Loaf { baking: 500, crumb: :brown, crust, is_sweet, is_soggy })
+  expect notes.contains("brown") and not notes.contains("charcoal")
+  expect notes.contains("sweet") == is_sweet and notes.contains("soggy") == is_soggy
+  expect notes.contains("crackles") == is_crusty
+}
+
 test "every kind of loaf can be drawn" {
   heat: Heat = each(-9000, 50_000, 80_000, 103_000, 140_000)
   board = board_for(List.filled(each(2, 100, 200, 1500), heat))

@@ -190,6 +190,17 @@ test "a number gives the loaf to the customer beside it, for the stars that are 
   expect after.orders.stars() == before.orders.stars() + offer.count("★")
 }
 
+test "after two nights, the board, the offers and the notebook all judge the whole bake" {
+  var player = Player.new()
+  to_a_slow_oven = "lkkk"
+  screen = player.press("{to_a_slow_oven}bzyzy{to_a_slow_oven}d")
+  expect screen.contains(": dark, sweet")
+  offer =
+    screen.lines().first_where(line => line.starts_with(" 1  give")) else panic("there's no offer")
+  expect offer.contains(" dark ") and offer.contains("★★★")
+  expect player.press("1").contains("★★★") and player.press("n").contains(": dark, sweet")
+}
+
 test "a loaf that she eats herself fills no order" {
   var player = Player.new()
   expect player.press("{bake_overnight}x").contains("You eat it warm")
