@@ -27,6 +27,24 @@ test "the screen shows the time, the weather, the lake and where she is" {
   for part in ["Mon 08:00", "hard frost", "≈", "@", "17: your hut"] { expect screen.contains(part) }
 }
 
+test "the weather and the water's level are those of the present hour" {
+  var player = Player.new()
+  beach = "k".repeat(grid.rows)
+  screen = player.press(each("", "zyzy") + each("k", beach) + each("", "wwww"))
+  game = player.app.game
+  hour = game.shore.weather.at(game.now())
+  expect screen.lines()[0].contains("{clock.stamp(game.now())}   {hour.sky.title}, {hour.air}°")
+
+  height = game.shore.land.at(game.place).height
+  expect line_under_the_map(screen).ends_with(
+    if height > hour.lake {
+      ", {(height - hour.lake) / 10} cm above the lake."
+    } else {
+      ", {(hour.lake - height) / 10} cm deep."
+    }
+  )
+}
+
 test "the arrows and hjkl both walk" {
   expect screen_after(up) == screen_after("k") and screen_after(up).contains("Mon 08:05")
 }
@@ -96,6 +114,8 @@ test "t hides the readings on the map, and shows them again" {
   expect screen_after("kkpk").lines()[probed_row] != screen_after("kkpkt").lines()[probed_row]
   expect screen_after("kkpktt") == screen_after("kkpk")
 }
+
+test "t never shows heat that she hasn't probed" { expect screen_after("kt") == screen_after("k") }
 
 test "she can write a line of her own, whose letters aren't taken for commands" {
   expect screen_after("knwquick, zap þorri\r").contains("Mon 08:05  P16  “quick, zap þorri”")
@@ -246,6 +266,27 @@ test "the week ends with the feast, which counts the stars and names the shore" 
   expect player.press("n").contains("cut a loaf")
   _ = player.press("nq")
   expect player.session.has_quit()
+}
+
+test "the stars that she earns are shown at once, and beside their customer at the feast" {
+  var player = Player.new()
+  expect player.press("{bake_overnight}1").lines()[0].contains("★ 2")
+  lines = player.press("zy".repeat(5)).lines()
+  for index, order in player.app.game.orders.all {
+    stars = if index == 0 { "★★☆" } else { "☆☆☆" }
+    expect lines.any(line => line.contains(order.customer) and line.contains(stars))
+  }
+}
+
+test "the feast reveals the real heat of ground that she never probed" {
+  var player = Player.new()
+  lines = player.press("zy".repeat(6)).lines()
+  for place, ground in player.app.game.shore.heats {
+    if 60_000 <= ground < 100_000 {
+      (row, left) = (lines[2 + grid.row_of(place)].char_list(), 3 + 2 * grid.column_of(place))
+      expect "{row[left]}{row[left + 1]}" == "{ground / 1000}"
+    }
+  }
 }
 
 test "she's told when night falls, and when an order lapses as she digs" {

@@ -1,0 +1,34 @@
+test "the seed that it names is the one that makes the shore" {
+  app = App.new(42)
+  expect app.seed == 42 and app.game.shore.heats == Game.new(42).shore.heats
+  expect app.game.shore.heats != App.new(43).game.shore.heats
+}
+
+test "she's asked about sleep until 18:00, and not after" {
+  var app = App.new(1)
+  for _ in 0..9 { app.act(:wait) }
+  is_evening = each(false, true)
+  if is_evening { app.act(:wait) }
+  app.go_to_bed()
+  expect (app.question is none) == is_evening
+  expect (clock.day_name(app.game.now()) == "Tue") == is_evening
+}
+
+test "an order is news when it's placed or lapses, but never once it's filled" {
+  wish = orders.Wish { crumb: :dark, touch: :sweet }
+  order = Order { customer: "Saga", wish, placed: 200, due: 400 }
+  expect news_of(order, 199, 200) == "Saga orders a dark sweet loaf."
+  expect news_of(order, 200, 400) is none and news_of(order, 401, 402) is none
+  expect news_of(order, 400, 401) == "Saga has given up waiting."
+  expect news_of(Order { ..order, stars: 3 }, 400, 401) is none
+}
+
+test opinion {
+  -6000   => "Nothing here."
+  30_000  => "There's a channel not far off."
+  60_000  => "Close, but too cool to bake in."
+  84_999  => "A slow oven."
+  85_000  => "A fine oven."
+  99_999  => "A fine oven."
+  100_001 => "Fierce enough to scorch."
+}
