@@ -27,11 +27,15 @@ fn foresee(game: Game) -> List<(Place, List<Heat>)> {
   ovens
 }
 
-// These are the hours by which she can be anywhere on the shore, from the day of the order on.
-fn working_hours(order: Order) -> List<Turn> {
+// By any of these hours she can be anywhere on the shore.
+const a_few_hours: List<Int> = [10, 13, 15, 17, 20]
+const every_hour: List<Int> = List.filled_by(13, index => 8 + index)
+
+// Returns these hours of each day, from the day of the order on.
+fn working_hours(order: Order, hours_of_day: [Int]) -> List<Turn> {
   var turns = List<Turn>()
   for day in clock.day_of(order.placed)..=clock.day_of(order.due) {
-    for hour in [10, 13, 15, 17, 20] {
+    for hour in hours_of_day {
       if clock.at(day, min(hour, 18)) < order.due { turns.push(clock.at(day, hour)) }
     }
   }
@@ -64,9 +68,14 @@ fn earns_three_stars(start: Game, index: Int, plan: Plan) -> Bool {
   }
 }
 
-fn can_be_perfect(game: Game, index: Int, ovens: [(Place, List<Heat>)]) -> Bool {
+fn can_be_perfect(
+  game: Game,
+  index: Int,
+  ovens: [(Place, List<Heat>)],
+  hours_of_day: [Int],
+) -> Bool {
   order = game.orders.all[index]
-  hours = working_hours(order)
+  hours = working_hours(order, hours_of_day)
   for (place, temperatures) in ovens {
     for position, bury in hours {
       for lift in hours[position + 1..] {
@@ -82,11 +91,11 @@ fn can_be_perfect(game: Game, index: Int, ovens: [(Place, List<Heat>)]) -> Bool 
   false
 }
 
-fn unfair_orders(seed: u32) -> List<Text> {
+fn unfair_orders(seed: u32, hours_of_day: [Int] = a_few_hours) -> List<Text> {
   var game = Game.new(seed), unfair = List<Text>()
   ovens = foresee(game)
   for index, order in game.orders.all {
-    if not can_be_perfect(game, index, ovens) {
+    if not can_be_perfect(game, index, ovens, hours_of_day) {
       unfair.push("{order.wish.words()} {clock.stamp(order.due)}")
     }
   }
@@ -102,4 +111,23 @@ test "every order can be given three stars" {
 test "even on the wettest shores that have been found" {
   set_time_limit(120s)
   expect unfair_orders(each(90, 116, 1616, 1979)) == []
+}
+
+test "on the tightest shores that have been found, she has to pick her hour" {
+  set_time_limit(120s)
+  expect unfair_orders(each(4606, 8812, 11_646), every_hour) == []
+}
+
+test "every shore has a slow oven and a fierce one that neither fail nor flood" (seed: u32) {
+  shore = Game.new(seed).shore
+  crest = List.filled_by(last_turn + 1, turn => shore.weather.at(turn).lake).max()
+    else panic("the week is empty")
+
+  safe = List.filled_by(grid.size, place => place).filter(place => {
+    patch = shore.land.at(place)
+    patch.spring.habit == :steady and patch.height > crest and place != shore.land.hut
+  })
+
+  expect safe.any(place => 70 * degree <= shore.heats[place] < 85 * degree)
+  expect safe.any(place => shore.heats[place] >= 105 * degree)
 }
