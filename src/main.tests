@@ -38,9 +38,8 @@ test "it says so if there's no terminal" {
   expect main() == 1 and Log.lines.any(line => line.contains("can't use the terminal"))
 }
 
-test "--seed chooses the shore" {
-  run_as_written()
-  Env.arguments = ["--seed", "42"]
+// Sleeps through the week, and returns the last screen.
+fn feast_screen() -> Text {
   Stdin.after(1s, " " + "zy".repeat(6))
   Stdin.after(2s, "q")
   expect main() == 0
@@ -48,7 +47,20 @@ test "--seed chooses the shore" {
   // Only the cells that change are sent, so replay them up to where the screen is put back.
   var screen = tui.Pane.new(80, 24, 0)
   _ = screen.push(Stdout.out.cut_bytes("\x1b[?1049l").0)
-  expect screen.frame(0).text().contains("--seed 42.")
+  screen.frame(0).text()
+}
+
+test "--seed chooses the shore" {
+  run_as_written()
+  Env.arguments = ["--seed", "42"]
+  expect feast_screen().contains("--seed 42.")
+}
+
+test "without --seed, the shore is drawn at random" {
+  run_as_written()
+  Random.below.answer_next(77)
+  expect feast_screen().contains("--seed 77.")
+  expect Random.below(100_000) called
 }
 
 test "a seed that isn't a number in range is refused" {
