@@ -91,7 +91,19 @@ pub type Game {
   // The loaf on the board has felt every turn from its burial until now.
   claim if @on_board is some(pot) { shore.has_felt_the_ground(pot, @shore.past) }
 
+  // Most rules are claimed of `act`. These also bind any method that's added beside it.
+  claim every method {
+    (old @notebook.entries).is_prefix_of(@notebook.entries)
+      and (old @shore.past).is_prefix_of(@shore.past)
+      and identical(@shore.land, old @shore.land)
+      and identical(@shore.weather, old @shore.weather)
+  }
+
 pub fn Game.new(seed: u32) -> Game {
+  // She finds the shore untouched, so every pit and pot in it is her own.
+  claim result.minute() == minute_of(0, 8) and result.full_pots == 4
+  claim result.shore.pits.is_empty() and result.notebook.entries.is_empty()
+
   var rng = random.new(seed)
   shore = Shore.new(edit rng)
   Game { place: shore.land.hut, shore, orders: Orders.new(edit rng) }

@@ -1,6 +1,6 @@
 // The terms that the claims in game.stet use. None of this is built into the program.
 //
-// It's written from NOTES.md and the help page, with its own numbers. It mustn't borrow the game's
+// It's written from NOTES.md and the help page, with its own numbers. It mustn't borrow game.stet's
 // constants or helpers, or one slip would change both a rule and its check.
 part of game
 
