@@ -65,7 +65,19 @@ pub proof fn cooling_never_warms(heat: Heat, mild: Causes, harsh: Causes) {
   claim after_turn(heat, harsh) <= after_turn(heat, mild)
 }
 
-// Nor does a stronger spring, or hotter water in it, leave the ground colder.
+// Nor does it on any later turn, beyond rounding: ground that's at most 0.004° warmer than it would
+// otherwise have been is still so a turn later.
+pub proof fn cooling_never_rebounds(cooled: Heat, spared: Heat, mild: Causes, harsh: Causes) {
+  require harsh == Causes { ..mild, rain: harsh.rain, lake: harsh.lake, digging: harsh.digging }
+  require harsh.rain >= mild.rain, harsh.lake >= mild.lake, harsh.digging >= mild.digging
+  require cooled <= spared + 4
+
+  claim after_turn(cooled, harsh) <= after_turn(spared, mild) + 4
+
+  cooling_never_warms(cooled, mild, harsh)
+}
+
+// A stronger spring, or hotter water in it, never leaves the ground colder.
 pub proof fn springs_never_cool(heat: Heat, weak: Causes, strong: Causes) {
   require strong == Causes { ..weak, spring: strong.spring, spring_water: strong.spring_water }
   require strong.spring >= weak.spring, strong.spring_water >= weak.spring_water
