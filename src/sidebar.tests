@@ -1,8 +1,12 @@
 import ./game { Action }
 
-fn lines_for(game: Game) -> List<Text> {
+fn frame_for(game: Game) -> tui.Frame {
   var session = ui.Session.new((24, 18))
-  text = session.render((edit provider) => with ui.View = edit provider { show(game) }).text()
+  session.render((edit provider) => with ui.View = edit provider { show(game) })
+}
+
+fn lines_for(game: Game) -> List<Text> {
+  text = frame_for(game).text()
   text.lines().map(line => "{line.trim_end()}")
 }
 
@@ -57,6 +61,14 @@ test "all week, it lists just the orders that can be filled, each with the day t
 
     pass_an_hour_or_the_night(edit game)
   }
+}
+
+test "just the orders that are due today are in red" {
+  var game = Game.new(1)
+  _ = game.act(:sleep)
+  rows = frame_for(game).runs()
+  in_red = rows[1..6].map(row => row.any(run => run.style == paint.warning))
+  expect in_red == [true, true, false, false, false]
 }
 
 test "it counts the pots that she carries, and times the marked ones from their burial" {
