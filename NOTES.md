@@ -20,7 +20,8 @@
 - A turn is five minutes, and time passes only when she acts. Stones and writing take no time.
 - She works from 07:00 until 21:00. A job that's begun before dark is finished. Sleep takes her home
   from anywhere, and on Saturday it lasts until the feast.
-- The game ends at 18:00 on Saturday, or as soon as every order has been filled or has lapsed.
+- The game ends at 18:00 on Saturday, or as soon as every order has been filled or has lapsed. A job
+  that would run past the feast is refused, and a loaf that's cut just as it begins can be given.
 - An order can still be filled at 18:00 exactly. A loaf is given, or not, as soon as it's cut.
 - A loaf earns three stars, less one for each shade that it's off, for a missing touch and for being
   soggy, but at least one. Nobody takes one that's raw, gummy, burnt or a brick.
@@ -30,6 +31,7 @@
   degree. The map shows the latest one in whole degrees, faded after six hours.
 - The air is part of the weather, so a mild day can thaw frozen ground even while it rains.
 - The forecast is always right, and the first 26 hours of the week are dry.
-- Floodwater hides a stone, and doubles the time to walk or to lift a pot. She can't bury in it.
+- Floodwater hides a stone on the map, and doubles the time to step into it or to lift a pot from it.
+  She can't bury or open a pit in it, but she can fill one. It's the water as she begins that counts.
 - Lifting a pot fills its hole and takes its stone away. Any other pit stays open until she fills it.
 - Empty pots are filled with dough whenever she's at the hut.

@@ -26,31 +26,63 @@ For a first loaf on shore 1, press Space, walk to R12 and probe. Wait until 18:0
 and sleep. Go back in the morning and dig.
 
 ## What's proved
-These hold on every shore, whatever you do:
+These hold on every shore, for every action. The proofs start once a key has become an action, and
+they stop before anything is drawn.
+
+**Loaves and orders**
 - A pot records the real heat of its own ground for every turn from its burial until it's lifted,
-  and an order's stars are worked out from that record and the customer's wish alone. Every turn
-  counts toward how far it has baked.
-- Ground that never passed 60° leaves a loaf raw, ground that never passed 100° doesn't scorch it,
+  and an order's stars are worked out from that record and the customer's wish alone.
+- Crumb, crust, sweetness and sogginess follow from the whole record, by the recipes' exact limits.
+  Ground that never passed 60° leaves a loaf raw, ground that never passed 100° doesn't scorch it,
   and a loaf that never fell below 45° isn't soggy.
+- An order is filled at most once, on time, and with bread that can be eaten. A loaf fills one order
+  at most, and earns three stars just when it's what was asked for and isn't burnt or soggy.
+
+**Readings**
 - A probe notes the heat under your feet. Every reading in the notebook is the heat that its place
-  had at the turn that it gives, and no line is ever changed or removed.
-- Heat changes only as a turn passes, by one rule whose causes are the spring, the air, the rain, the
-  lake and open pits. Only a spring can warm ground above the air. More rain, lake or digging never
-  makes that turn's result warmer, and each acts only in the rain, near the water or at or beside a pit.
-- There are always four pots, and a buried one stays put until you dig at its place.
-- An order is filled at most once, on time, and with bread that can be eaten. An action that's
-  refused changes nothing.
+  had at the turn that it gives.
+- The notebook gets one true line for each probe, burial, loaf and remark, and no line is ever
+  changed or removed.
+- The text for the line under the map ends with the place's latest reading, and the time that it was
+  taken. How a time or a temperature is spelled is only tested.
+
+**Heat**
+- Heat changes only as a turn passes, by one rule. Its causes are the place's own spring and the air,
+  both as they are on that turn, and the rain, the lake and open pits. They account for the whole
+  change, to within 0.004° of rounding.
+- Rain, the lake and pits act just in the rain, near the water, and at or beside a pit, and how hard
+  each cools depends on nothing else. The rates themselves are only tested, and loosely.
+- Only a spring can warm ground above the air. Under the same air, more rain, lake or digging never
+  leaves it warmer on that turn, or more than 0.004° warmer on a later one.
+- Springs pulse, fade and wake on time. The slope of a fading or a waking is only tested.
+- A pit opens or closes only where you dig or bury. No other action affects the heat, except by
+  letting time pass.
+
+**Actions**
+- There are always four pots, one to a hole. A buried one stays put until you dig at its place, and
+  that lifts it, even under water. A stone stays until you tip it or lift its pot.
+- Each action takes exactly its time, and floodwater doubles a step or a lift. Only a step or sleep
+  moves you.
+- An action is refused just when the rules in src/game_rules.stet forbid it, and then nothing
+  changes. Which reason you're given is only tested. Carrying out an action can't panic.
+- The week ends just at the feast, or when no order is left, and never with a loaf on the board.
 
 ## What's only tested
-- The exact limits between kinds of loaf, and how many stars each earns.
-- The screens and keys, including how times and temperatures are printed.
-- The making of shores and weather, the snow and steam, and that you can always fetch a pot.
-- That each order, taken alone, can earn three stars. The tests play this out on 20 shores. Nothing
+- The keys, including which customer each number on the cutting board stands for.
+- The screens: the readings on the map, the notebook's page, the forecast, the cutting board and
+  the feast. Most colors, and the picture of the loaf, aren't checked.
+- Whether a faulty loaf earns two stars or one, and the total of stars.
+- The making of shores, weather and orders, the first morning's heat, and the snow, moss and steam.
+- That you can walk to all the land and so fetch any pot, and that a shore has ovens that neither
+  fail nor flood. These are tried on generated seeds.
+- That each order, taken alone, can earn three stars. The tests play this out on 23 shores. Nothing
   checks that all 30 stars can be had in one week.
 
-Ranges and indexes that the compiler couldn't prove are checked as the game runs.
+## What's checked as it runs
+In making a shore and in the interface, the ranges and indexes that the compiler couldn't prove are
+checked as the game runs.
 
 ## The code
 In src/, `game` has her actions, over `shore`, `heat`, `loaf`, `orders` and `notebook`. `land`,
 `springs` and `weather` make a shore from a seed. `app` and `view` are the interface, which draws
-with `map`, `sidebar`, `board`, `help` and `feast`.
+with `map`, `sidebar`, `board`, `help` and `feast`. `game_rules` has the terms for `game`'s claims.
