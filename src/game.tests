@@ -116,6 +116,20 @@ test "digging where there's no pot opens a pit, which she can fill or bury in" {
   expect game.shore.pits.is_empty() and game.stamp() == "Mon 08:35"
 }
 
+test "opening a pit cools its ground, even in the middle of a ring of pits" {
+  var dug = Game.new(1)
+  dug.play(List.filled(2, Action.walk(:east)) + List.filled(5, Action.walk(:north)))
+  ring: List<Direction> = [:south, :east, :north, :north, :west, :west, :south, :south]
+  for direction in ring { dug.play([:walk(direction), :dig]) }
+  dug.play([:walk(:east), :walk(:north)])
+
+  var whole = copy dug
+  dug.play([:dig, :sleep])
+  whole.play([:sleep])
+  middle = dug.shore.pits[8]
+  expect dug.shore.heats[middle] < whole.shore.heats[middle]
+}
+
 test "nothing that she does without the spade opens a pit, fills one or changes the heat" {
   var game = Game.new(1)
   game.play([:walk(:north)])
