@@ -167,6 +167,37 @@ pub proof fn like_causes_cool_alike(
   }
 }
 
+// Under the same air, a wetter sky, a higher lake and more pits never leave the ground warmer, on
+// that turn or, beyond rounding, on a later one.
+pub proof fn water_and_pits_never_warm(
+  land: Land,
+  mild: Weather,
+  harsh: Weather,
+  pits: [Place],
+  more_pits: [Place],
+  place: Place,
+  turn: Turn,
+  spared: Heat,
+  cooled: Heat,
+) {
+  require pits.all_distinct(pit => pit), more_pits.all_distinct(pit => pit)
+  require every pit in pits { more_pits.has(pit) }
+  require harsh.at(turn).air == mild.at(turn).air, harsh.at(turn).lake >= mild.at(turn).lake
+  require harsh.at(turn).sky.rainfall >= mild.at(turn).sky.rainfall
+
+  spec after_mild = heat.after_turn(spared, causes(land, mild, pits, place, turn))
+  spec after_harsh = heat.after_turn(cooled, causes(land, harsh, more_pits, place, turn))
+  claim if cooled == spared { after_harsh <= after_mild }
+  claim if cooled <= spared + 4 { after_harsh <= after_mild + 4 }
+
+  spec less = causes(land, mild, pits, place, turn)
+  spec more = causes(land, harsh, more_pits, place, turn)
+  near = pits.filter(pit => grid.distance(pit, place) == 1)
+  pigeonhole(near, pit => pit, more_pits.filter(pit => grid.distance(pit, place) == 1))
+  heat.cooling_never_warms(spared, less, more)
+  if cooled <= spared + 4 { heat.cooling_never_rebounds(cooled, spared, less, more) }
+}
+
 fn lake_pull(above_water: Int) -> Pull {
   if above_water <= 0 { 1500 } else { max(seep_height - above_water, 0) }
 }
