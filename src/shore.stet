@@ -207,7 +207,8 @@ fn digging_pull(pits: [Place], place: Place) -> Pull {
   proved require pits.all_distinct(pit => pit)
 
   proof grid.few_are_neighbors(pits, place)
-  if pits.has(place) { 300 } else { 45 * pits.count(pit => grid.distance(pit, place) == 1) }
+  own = if pits.has(place) { 300 } else { 0 }
+  own + 45 * pits.count(pit => grid.distance(pit, place) == 1)
 }
 
 fn Shore.next_snow(self, place: Place) -> SnowDepth {
