@@ -168,6 +168,16 @@ test "a loaf that's baked overnight fills an order" {
   expect player.app.game.orders.open(player.app.game.now()) == [0, 2, 3, 4]
 }
 
+// From the hut on Monday: she's at R12 at 20:50, so her next job ends in the dark.
+const at_dusk: Text = to_the_oven + "w".repeat(12) + "ppppp"
+
+test "a pot that's buried as night falls can be marked" {
+  var player = Player.new()
+  screen = player.press("{at_dusk}b")
+  expect screen.contains("Mon 21:05") and screen.contains("Mark it with s.")
+  expect player.press("sz").contains("▲ R12 down 9h55")
+}
+
 // From the hut in the morning: she buries a pot at 18:00, and cuts a good loaf the next day.
 const bake_overnight: Text = "{to_the_oven}wwwwwwwwwwwbz{to_the_oven}d"
 
