@@ -215,6 +215,9 @@ pub fn Game.act(edit self, action: Action) -> Outcome {
       }
   }
 
+  // Whenever she buries a pot she can go on to mark it, unless the week is over.
+  claim if succeeds and action is :bury { @allows(:mark) or @has_ended() }
+
   // A loaf that she gives fills the order that she named.
   claim if succeeds and action is :give(index) {
     @orders.all.get(index) is some(order)
