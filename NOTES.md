@@ -18,8 +18,9 @@
 
 ## Other rules that a player would notice
 - A turn is five minutes, and time passes only when she acts. Stones and writing take no time.
-- She works from 07:00 until 21:00. A job that's begun before dark is finished. Sleep takes her home
-  from anywhere, and on Saturday it lasts until the feast.
+- She works from 07:00 until 21:00. A job that's begun before dark is finished, and she can still set
+  or tip a stone where she stands. Sleep takes her home from anywhere, and on Saturday it lasts until
+  the feast.
 - The game ends at 18:00 on Saturday, or as soon as every order has been filled or has lapsed. A job
   that would run past the feast is refused, and a loaf that's cut just as it begins can be given.
 - An order can still be filled at 18:00 exactly. A loaf is given, or not, as soon as it's cut.

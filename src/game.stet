@@ -242,7 +242,7 @@ pub fn Game.act(edit self, action: Action) -> Outcome {
   if @is_over() { fail Refusal.week_is_over }
   if action is not :give(_) | :keep | :write(_) {
     if @on_board is not none { fail Refusal.hands_full }
-    if @is_dark() and action is not :sleep { fail Refusal.dark }
+    if @is_dark() and action is not :sleep | :mark { fail Refusal.dark }
   }
 
   match action {

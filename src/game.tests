@@ -55,8 +55,10 @@ test "a job that's begun before dark is finished, and its loaf is dealt with" {
   game.play(List.filled(5, Action.probe) + [:walk(:north)])
   expect game.act(:dig) == :lifted and game.stamp() == "Tue 21:05"
   expect game.act(:sleep) fails :hands_full
+  expect game.act(:mark) fails :hands_full
   game.play([:write("late"), :keep])
-  expect game.act(each(Action.walk(:north), :probe, :bury, :dig, :mark, :wait)) fails :dark
+  expect game.act(each(Action.walk(:north), :probe, :bury, :dig, :wait)) fails :dark
+  expect game.act(:mark) == :set_stone and game.act(:mark) == :took_stone
 }
 
 test "a refusal gives its real reason" {

@@ -66,7 +66,7 @@ spec fn Game.allows(self, action: Action) -> Bool {
     :probe | :wait => can_work
     :bury => can_work and can_break_ground and not @is_on_a_pot() and @full_pots > 0
     :dig => can_work and (can_break_ground or @is_on_a_pot() or @shore.pits.has(@place))
-    :mark => can_work and (is_outdoors or @stones.has(@place))
+    :mark => @on_board is none and (is_outdoors or @stones.has(@place))
     :give(index) => @on_board is some(pot)
       and Loaf.of(pot.temperatures).is_edible()
       and @orders.all.get(index) is some(order)
