@@ -178,6 +178,15 @@ test "a pot that's buried as night falls can be marked" {
   expect player.press("sz").contains("▲ R12 down 9h55")
 }
 
+test "she isn't told to mark a pot that's under a stone already" {
+  expect not screen_after("ksb").contains("Mark it with s")
+}
+
+test "she isn't told to fill a pit once it's too dark to" {
+  screen = screen_after("{at_dusk}d")
+  expect screen.contains("Night has fallen") and not screen.contains("d fills it")
+}
+
 // From the hut in the morning: she buries a pot at 18:00, and cuts a good loaf the next day.
 const bake_overnight: Text = "{to_the_oven}wwwwwwwwwwwbz{to_the_oven}d"
 
