@@ -23,6 +23,31 @@ test "an order is news when it's placed or lapses, but never once it's filled" {
   expect news_of(Order { ..order, stars: 3 }, 400, 401) is none
 }
 
+// Returns what would come of the action, or none if it would be refused.
+fn App.outcome_of(self, action: Action) -> Outcome? {
+  var game = copy @game
+  game.act(action) catch _ { none }
+}
+
+test "after any spadework, she's offered a key just when it would do what she's told" {
+  var app = App.new(1)
+  app.act(:walk(:north))
+  if each(false, true) { app.act(:mark) }
+  if each(false, true) { app.act(:dig) }
+
+  // The job begins in the morning, or in one of the last twenty minutes of daylight.
+  for _ in 0..each(0, 12) { app.act(:wait) }
+  for _ in 0..each(4, 5) { app.act(:probe) }
+  if each(false, true) { app.act(:walk(:north)) }
+  app.act(each(Action.bury, :dig))
+
+  (shore, place) = (app.game.shore, app.game.place)
+  would_mark_a_pot = shore.has_pot(place) and app.outcome_of(:mark) is some(:set_stone)
+  expect app.message.contains("Mark it with s") == would_mark_a_pot
+  expect app.message.contains("d fills it") == (app.outcome_of(:dig) is some(:filled_pit))
+  expect app.message.contains("Press z") == (app.outcome_of(:wait) is none)
+}
+
 test opinion {
   -6000   => "Nothing here."
   30_000  => "There's a channel not far off."
