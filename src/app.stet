@@ -31,7 +31,7 @@ pub fn App.act(edit self, action: Action) {
     return
   }
 
-  (@message, @is_refusal) = (tell(outcome), false)
+  (@message, @is_refusal) = (tell(outcome, @game), false)
   for order in @game.orders.all {
     if news_of(order, before, @game.now()) is some(news) { @message = "{@message} {news}".trim() }
   }
@@ -59,16 +59,19 @@ pub fn App.finish_writing(edit self) {
   @page = :notebook
 }
 
-fn tell(outcome: Outcome) -> Text {
+// `game` is as the action has left it.
+fn tell(outcome: Outcome, game: Game) -> Text {
   match outcome {
     :walked => ""
     :probed(found) => "The thermometer settles at {heat.text(found)}. {opinion(found)}"
     :refilled => "You fill your empty pots with rye dough."
+    :buried if game.stones.has(game.place) => "You lower the pot, and set your stone back over it."
     :buried => "You lower the pot, and shovel the ground back over it. Mark it with s."
     :lifted => ""
     :gave(order, stars) => "{orders.stars_text(stars)} {order.customer} {thanks(stars)}"
     :kept(loaf) if loaf.is_edible() => "You eat it warm, standing in the steam."
     :kept(_) => "The ravens will have it, if they're hungry enough."
+    :opened_pit if game.is_dark() => "There's no pot here, and no light left to fill the pit."
     :opened_pit => "There's no pot here. The open pit will cool the ground around it; d fills it."
     :filled_pit => "You fill the pit, and tread it down."
     :set_stone => "You stand a stone on end."
