@@ -240,6 +240,14 @@ test "after two nights, the board, the offers and the notebook all judge the who
   expect player.press("1").contains("★★★") and player.press("n").contains(": dark, sweet")
 }
 
+test "ground that bakes a good loaf isn't called too cool to bake in" {
+  var player = Player.new()
+  to_mild_ground = "{to_the_oven}kk"
+  probed = player.press("{to_mild_ground}p")
+  expect player.press("bzyzy{to_mild_ground}d").contains("R10: golden, sweet")
+  expect probed.contains("settles at 69.") and not probed.contains("too cool")
+}
+
 test "a loaf that she eats herself fills no order" {
   var player = Player.new()
   expect player.press("{bake_overnight}x").contains("You eat it warm")
