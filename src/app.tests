@@ -1,3 +1,5 @@
+import ./loaf { Loaf }
+
 test "the seed that it names is the one that makes the shore" {
   app = App.new(42)
   expect app.seed == 42 and app.game.shore.heats == Game.new(42).shore.heats
@@ -56,4 +58,17 @@ test opinion {
   85_000  => "A fine oven."
   99_999  => "A fine oven."
   100_001 => "Fierce enough to scorch."
+}
+
+test "what she's told of a reading is what that heat would do to a loaf" {
+  thousandths = each(-1, 0, 1)
+  for degrees in -8..140 {
+    found: Heat = degrees * degree + thousandths
+
+    // It's down for so long that even a thousandth of a degree tells.
+    cut = Loaf.of(List.filled(200_000, found))
+    words = opinion(found)
+    expect (words.contains("oven") or words.contains("scorch")) == (cut.baking > 0)
+    expect words.contains("scorch") == (cut.crust != :soft)
+  }
 }
