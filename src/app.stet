@@ -1,7 +1,7 @@
 // The state of the interface: the game, and what she's being told.
 import ./clock { Turn }
 import ./game { Action, Game, Outcome }
-import ./heat { Heat, degree }
+import ./heat { Heat }
 import ./orders { Order, Stars }
 
 const evening_hour = 18
@@ -82,15 +82,15 @@ fn tell(outcome: Outcome, game: Game) -> Text {
   }
 }
 
-fn opinion(found: Heat) -> Str {
-  match found.floor_div(degree) {
-    ..=14 => "Nothing here."
-    15..=39 => "There's a channel not far off."
-    40..=69 => "Close, but too cool to bake in."
-    70..=84 => "A slow oven."
-    85..=99 => "A fine oven."
-    else => "Fierce enough to scorch."
-  }
+// A loaf bakes above 60°, and scorches above 100°.
+table opinion(found: Heat) -> Str {
+  ..=14_999        => "Nothing here."
+  15_000..=39_999  => "There's a channel not far off."
+  40_000..=60_000  => "Close, but too cool to bake in."
+  60_001..=69_999  => "Barely an oven. A loaf would take more than a day."
+  70_000..=84_999  => "A slow oven."
+  85_000..=100_000 => "A fine oven."
+  else             => "Fierce enough to scorch."
 }
 
 table thanks(stars: Stars) -> Str {

@@ -1,3 +1,4 @@
+import ./heat { degree }
 import ./loaf { Loaf }
 
 test "the seed that it names is the one that makes the shore" {
@@ -54,6 +55,8 @@ test opinion {
   -6000   => "Nothing here."
   30_000  => "There's a channel not far off."
   60_000  => "Close, but too cool to bake in."
+  69_999  => "Barely an oven. A loaf would take more than a day."
+  70_000  => "A slow oven."
   84_999  => "A slow oven."
   85_000  => "A fine oven."
   99_999  => "A fine oven."
