@@ -18,7 +18,7 @@ pub fn show() {
   topic("Springs", "Some pulse, and some die or wake. Probe again at another hour.")
   topic("Water", "Rain / # cools all the ground. The lake rises after it, over the beach.")
   topic("Time", "Minutes: a step 5, a probe 10, burying 15, lifting 10. Dark at 21:00.")
-  topic("Spade", "Digging lets heat out. An open pit cools its neighbors by a tenth.")
+  topic("Spade", "Digging lets heat out. An open pit cools its neighbors by up to 25°.")
   ui.label("")
   recipe_row("Hours at", oven_degrees.map(degrees => "{degrees}°"), paint.heading)
   for (crumb, next) in [

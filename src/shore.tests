@@ -123,7 +123,7 @@ test "a pit cools its own ground and its neighbors and nothing else, until it's 
   expect whole.heats[pit] - dug.heats[pit] < degree
 }
 
-test "an open pit cools its neighbor by about a tenth, as the help says" {
+test "an open pit cools the hottest oven beside it by about a tenth" {
   var dug = shore_under(:frost), whole = shore_under(:frost)
   oven = dug.hottest(600, 9000)
   dug.open_pit(oven - grid.columns)
