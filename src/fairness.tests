@@ -1,5 +1,5 @@
 // A baker who knows the future looks for a way to give each order its three stars, and then really
-// plays it. Each order is played in a game of its own.
+// plays it: first each order in a game of its own, and then all ten in one week.
 import ./clock { Turn, first_turn, last_turn }
 import ./game { Game }
 import ./grid { Direction, Place }
@@ -43,12 +43,13 @@ fn working_hours(order: Order, hours_of_day: [Int]) -> List<Turn> {
   turns
 }
 
-// She keeps to the top of the shore until she's in line with the place, to stay out of the lake.
+// She goes along the shore first, since from the hut that keeps her out of the lake.
 fn go(edit game: Game, place: Place, turn: Turn) {
   while clock.day_of(game.now()) < clock.day_of(turn) { _ = game.act(:sleep) }
   while game.place != place {
     across = grid.column_of(place) - grid.column_of(game.place)
-    direction: Direction = if across > 0 { :east } else if across < 0 { :west } else { :north }
+    along: Direction = if place < game.place { :north } else { :south }
+    direction: Direction = if across > 0 { :east } else if across < 0 { :west } else { along }
     _ = game.act(:walk(direction))
   }
 
@@ -68,34 +69,28 @@ fn earns_three_stars(start: Game, index: Int, plan: Plan) -> Bool {
   }
 }
 
-fn can_be_perfect(
-  game: Game,
-  index: Int,
-  ovens: [(Place, List<Heat>)],
-  hours_of_day: [Int],
-) -> Bool {
-  order = game.orders.all[index]
+// Returns the plans that would earn three stars if her digging didn't cool the ground.
+fn likely_plans(order: Order, ovens: [(Place, List<Heat>)], hours_of_day: [Int]) -> List<Plan> {
+  var plans = List<Plan>()
   hours = working_hours(order, hours_of_day)
   for (place, temperatures) in ovens {
     for position, bury in hours {
       for lift in hours[position + 1..] {
         foreseen = Loaf.of(temperatures[bury - first_turn..lift - first_turn])
-        if order.wish.stars_for(foreseen) == 3
-            and earns_three_stars(game, index, Plan { place, bury, lift }) {
-          return true
-        }
+        if order.wish.stars_for(foreseen) == 3 { plans.push(Plan { place, bury, lift }) }
       }
     }
   }
 
-  false
+  plans
 }
 
 fn unfair_orders(seed: u32, hours_of_day: [Int] = a_few_hours) -> List<Text> {
   var game = Game.new(seed), unfair = List<Text>()
   ovens = foresee(game)
   for index, order in game.orders.all {
-    if not can_be_perfect(game, index, ovens, hours_of_day) {
+    plans = likely_plans(order, ovens, hours_of_day)
+    if not plans.any(plan => earns_three_stars(game, index, plan)) {
       unfair.push("{order.wish.words()} {clock.stamp(order.due)}")
     }
   }
@@ -116,6 +111,62 @@ test "even on the wettest shores that have been found" {
 test "on the tightest shores that have been found, she has to pick her hour" {
   set_time_limit(120s)
   expect unfair_orders(each(4606, 8812, 11_646), every_hour) == []
+}
+
+// Whether she has time to walk between these plans' jobs, and they don't need the same hole at
+// once.
+fn fit_together(a: Plan, b: Plan) -> Bool {
+  steps = (grid.column_of(a.place) - grid.column_of(b.place)).abs()
+    + (grid.row_of(a.place) - grid.row_of(b.place)).abs()
+  gaps = [a.bury - b.bury, a.bury - b.lift, a.lift - b.bury, a.lift - b.lift]
+  gaps.all(gap => gap.abs() >= steps + 3) and (steps > 0 or a.lift < b.bury or b.lift < a.bury)
+}
+
+// Plays one plan for each of the first orders, all in one game. Returns 0 if anything is refused.
+fn stars_in_one_week(start: Game, plans: [Plan]) -> Int {
+  var game = copy start, visits = List<(Turn, Int)>()
+  for index, plan in plans { visits.extend([(plan.bury, index), (plan.lift, index)]) }
+  {
+    for (turn, index) in visits.sorted() {
+      go(edit game, plans[index].place, turn)
+      is_burial = turn == plans[index].bury
+      _ = game.act(if is_burial { :bury } else { :dig })
+      if not is_burial { _ = game.act(:give(index)) }
+    }
+
+    game.orders.stars()
+  } catch _ {
+    0
+  }
+}
+
+// Adds a plan for each order that has none, so that all of them together earn every star.
+fn plan_the_rest(game: Game, choices: [List<Plan>], edit plans: List<Plan>) -> Bool {
+  next = choices.get(plans.size) else return true
+  for plan in next {
+    if not plans.all(earlier => fit_together(earlier, plan)) { continue }
+    plans.push(plan)
+    if stars_in_one_week(game, plans) == 3 * plans.size
+        and plan_the_rest(game, choices, edit plans) {
+      return true
+    }
+
+    _ = plans.pop()
+  }
+
+  false
+}
+
+test "all 30 stars can be earned in one week" {
+  set_time_limit(120s)
+  game = Game.new(u32(each(0..8)))
+  ovens = foresee(game)
+  choices = game.orders.all.map(order => {
+    likely_plans(order, ovens, every_hour).sorted_by(plan => plan.lift)
+  })
+
+  var plans = List<Plan>()
+  expect plan_the_rest(game, choices, edit plans) and stars_in_one_week(game, plans) == 30
 }
 
 test "every shore has a slow oven and a fierce one that neither fail nor flood" (seed: u32) {
