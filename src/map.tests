@@ -98,3 +98,47 @@ test "steam is drawn just where the ground is steaming" {
     expect (glyph.has('(') or glyph.has(')')) == game.shore.is_steaming(place)
   }
 }
+
+// How she tells the ground by its marks alone, as on a terminal with no color.
+fn is_drawn_as(glyph: Str, surface: Surface) -> Bool {
+  match surface {
+    :lake => glyph.chars.all(char => char is '≈' | '~')
+    :flood => glyph.contains("~") and (glyph.contains(" ") or glyph.contains("-"))
+    :pit => glyph == `\/`
+    :snow => glyph == "  "
+    :slush => glyph.trim() == "."
+    :moss => glyph.contains(`"`)
+    :birch => glyph.trim() == "Y"
+    :sand | :earth => glyph.chars.all(char => char is '.' | ':' | ',')
+  }
+}
+
+test "snow, melted snow, moss, water and pits are each drawn where they are" {
+  var game = at_the_oven(), seen = Set<Surface>()
+  play(edit game, [:dig, :walk(:south)])
+  while not game.is_over() {
+    sky = game.shore.weather.at(game.now()).sky
+    for place in 0..grid.size {
+      if place == game.place or place == game.shore.land.hut { continue }
+      (surface, glyph) = (game.shore.surface(place), tile_at(game, place, :scenery, 0).glyph)
+      is_veiled = (game.shore.is_steaming(place) and surface != :pit)
+        or (glyph == "/ " and sky.rainfall > 0)
+        or (glyph == "* " and sky.snowfall > 0)
+      if is_veiled { continue }
+      expect is_drawn_as(glyph, surface)
+      seen.add(surface)
+    }
+
+    play(edit game, [:sleep])
+  }
+
+  expect seen == Set.of(Surface.all)
+}
+
+test "every stone is drawn, and a pot without one isn't" {
+  var game = at_the_oven()
+  north = Action.walk(:north)
+  play(edit game, [:mark, north, :bury, :mark, north, :bury, north, :mark, north])
+  expect ["R12", "R11", "R9"].all(name => shown_at(game, name) == "▲")
+  expect drawn(game, :readings).text().count("▲") == 3
+}

@@ -109,6 +109,18 @@ test "the line under the map gives the latest reading here, with the time that i
   expect notebook.lines()[2].contains("Mon 10:10  R12  thermometer {second}")
 }
 
+test "the line under the map names the ground that she's on" {
+  (keys, words) = each(
+    ("k", "P16: deep snow,"),
+    ("kk", "P15: wet snow,"),
+    ("lkkkkk", "Q12: green moss,"),
+    (to_the_oven, "R12: bare earth, steaming,"),
+    ("kd", "P16: a pit,"),
+    ("zyzy" + "k".repeat(grid.rows), ": floodwater,"),
+  )
+  expect line_under_the_map(screen_after(keys)).contains(words)
+}
+
 test "t hides the readings on the map, and shows them again" {
   probed_row = 16
   expect screen_after("kkpk").lines()[probed_row] != screen_after("kkpkt").lines()[probed_row]
