@@ -77,6 +77,18 @@ pub fn Wish.stars_for(self, loaf: Loaf) -> Stars? {
       and (@touch != :sweet or loaf.is_sweet)
       and (@touch != :crusty or loaf.crust == :crusty))
 
+  // A loaf with just one small fault earns two, and no other does.
+  spec shades_off = (Int(loaf.crumb) - Int(@crumb)).abs()
+  spec lacks_touch =
+    (@touch == :sweet and not loaf.is_sweet) or (@touch == :crusty and loaf.crust != :crusty)
+  claim if loaf.is_edible() {
+    (result == 2) == match shades_off {
+      0 => lacks_touch != loaf.is_soggy
+      1 => not lacks_touch and not loaf.is_soggy
+      else => false
+    }
+  }
+
   has_touch = match @touch {
     none => true
     some(:sweet) => loaf.is_sweet
