@@ -59,6 +59,15 @@ pub fn Spring.strength(self, turn: Turn) -> Percent {
   }
 }
 
+// A fading spring never recovers and a waking one never falters, and neither changes suddenly.
+pub proof fn changes_gradually(spring: Spring, turn: Turn) {
+  require turn < clock.last_turn
+
+  spec change = spring.strength(turn + 1) - spring.strength(turn)
+  claim if spring.habit is :fading(_) { -1 <= change <= 0 }
+  claim if spring.habit is :waking(_) { 0 <= change <= 1 }
+}
+
 // Rises from 0 to 96 as a spring changes, since even a dormant one keeps a trickle.
 fn progress(turns: Int) -> Int { turns.clamp(0, turns_to_change) * 96 / turns_to_change }
 
