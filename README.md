@@ -37,6 +37,8 @@ they stop before anything is drawn.
   and a loaf that never fell below 45° isn't soggy.
 - An order is filled at most once, on time, and with bread that can be eaten. A loaf fills one order
   at most, and earns three stars just when it's what was asked for and isn't burnt or soggy.
+- A loaf that's given earns two stars if it has just one fault: it's a shade off, it's soggy, or it
+  isn't sweet or crusty as asked. With more, it earns one.
 
 **Readings**
 - A probe notes the heat under your feet. Every reading in the notebook is the heat that its place
@@ -54,13 +56,15 @@ they stop before anything is drawn.
   each cools depends on nothing else. The rates themselves are only tested, and loosely.
 - Only a spring can warm ground above the air. Under the same air, more rain, lake or digging never
   leaves it warmer on that turn, or more than 0.004° warmer on a later one.
-- Springs pulse, fade and wake on time. The slope of a fading or a waking is only tested.
+- Springs pulse, fade and wake on time. One that fades or wakes does so gradually, and never turns
+  back.
 - A pit opens or closes only where you dig or bury. No other action affects the heat, except by
   letting time pass.
 
 **Actions**
 - There are always four pots, one to a hole. A buried one stays put until you dig at its place, and
   that lifts it, even under water. A stone stays until you tip it or lift its pot.
+- You can mark a pot that you've just buried, even after dark, unless the week is over.
 - Each action takes exactly its time, and floodwater doubles a step or a lift. Only a step or sleep
   moves you.
 - An action is refused just when the rules in src/game_rules.stet forbid it, and then nothing
@@ -71,12 +75,12 @@ they stop before anything is drawn.
 - The keys, including which customer each number on the cutting board stands for.
 - The screens: the readings on the map, the notebook's page, the forecast, the cutting board and
   the feast. Most colors, and the picture of the loaf, aren't checked.
-- Whether a faulty loaf earns two stars or one, and the total of stars.
+- The hints, the thermometer's advice, the help's figures and the total of stars.
 - The making of shores, weather and orders, the first morning's heat, and the snow, moss and steam.
 - That you can walk to all the land and so fetch any pot, and that a shore has ovens that neither
   fail nor flood. These are tried on generated seeds.
-- That each order, taken alone, can earn three stars. The tests play this out on 23 shores. Nothing
-  checks that all 30 stars can be had in one week.
+- That each order, taken alone, can earn three stars. The tests play this out on 23 shores, and on 8
+  they earn all 30 stars in one week. Their baker knows the heat in advance.
 
 ## What's checked as it runs
 In making a shore and in the interface, the ranges and indexes that the compiler couldn't prove are
