@@ -4,7 +4,16 @@
 - The spec has her return "by her own notes". The map therefore never shows a pot, only her stones.
   But each burial goes into the notebook by itself, with its place, so a forgotten stone costs a
   look at the notebook and not a pot. Should she have to write that line herself?
-- The spec doesn't mention saving, so a game lasts one sitting.
+- The spec doesn't mention saving, so a game lasts one sitting, and Ctrl-C ends it without asking.
+- The help's hours are for a steady heat, but burying cools the ground for hours. So the shortest
+  time for a reading falls short: Q11 on shore 1 reads 80°, which should be golden in 12 hours, and
+  gives a gummy loaf then. The help says only that digging lets heat out. Should it say to allow more?
+- On the map a stone hides an open pit, and so does a reading until she presses `t`. A pit that she
+  has forgotten can spoil a loaf beside it. Should the pit show through?
+- A pit that she opens as night falls can't be filled until morning, even beside a pot. Should she
+  be allowed five minutes more?
+- A loaf has to be out of the ground by 18:00. If she starts to dig at 18:00 the order is still
+  listed, but lapses as she digs. Should the customer wait?
 
 ## Rules that must always hold
 1. My loaf is judged by the heat that its pot was really in, on every turn that it was buried, and
@@ -31,7 +40,7 @@
 - A reading is taken at the end of the ten minutes that a probe takes, and is shown to a tenth of a
   degree. The map shows the latest one in whole degrees, faded after six hours.
 - The air is part of the weather, so a mild day can thaw frozen ground even while it rains.
-- The forecast is always right, and the first 26 hours of the week are dry.
+- The forecast is always right, and it never rains on Monday.
 - Floodwater hides a stone on the map, and doubles the time to step into it or to lift a pot from it.
   She can't bury or open a pit in it, but she can fill one. It's the water as she begins that counts.
 - Lifting a pot fills its hole and takes its stone away. Any other pit stays open until she fills it.
