@@ -288,6 +288,30 @@ test "the help fits on the screen, with its recipes" {
   expect not screen.contains("…") and screen_after("??") == screen_after("")
 }
 
+// From the hut on Monday: she probes C15, which holds steady all day, and covers a pot at 09:40.
+const bury_at_95: Text = "h".repeat(13) + "kkpb"
+
+// Returns the cutting board.
+fn bake_at_95(hours: Int) -> Text { screen_after(bury_at_95 + "w".repeat(hours) + "pppd") }
+
+test "the help's shortest time for a reading of 95° gives a golden loaf" {
+  help_page = screen_after("?")
+  row = help_page.lines().first_where(line => line.starts_with("golden")) else panic("no such row")
+  hours = row.words().list()[3].cut('-').0.to_int() else panic("it isn't a range")
+
+  expect screen_after(bury_at_95).contains("95.0° on Mon 09:25")
+  screen = bake_at_95(hours)
+  expect screen.contains("{hours}h00 in the ground")
+  expect screen.lines()[0].trim() == "THE LOAF FROM C15: golden"
+}
+
+test "at C15 a loaf is golden after eight hours, and gummy an hour sooner" {
+  (hours, crumb, baking) = each((8, "golden", 267), (7, "gummy", 232))
+  screen = bake_at_95(hours)
+  expect screen.contains("Mon 09:40") and screen.contains("{hours}h00 in the ground")
+  expect screen.contains("C15: {crumb}") and screen.contains("Baking: {baking} ")
+}
+
 test "she's asked before she quits, or sleeps a day away" {
   var player = Player.new()
   expect player.press("z").contains("rest of the day?") and player.press("n").contains("Mon 08:00")
