@@ -1,12 +1,17 @@
 import ./clock
 import ./game { Game }
 import ./grid
+import ./heat { Causes, Heat, Pull, degree }
+import ./loaf { Loaf }
+
+fn page() -> Text {
+  var session = ui.Session.new((80, 24))
+  session.render((edit provider) => with ui.View = edit provider { show() }).text()
+}
 
 // Returns the degrees that the help says a pit can take from its neighbors, if it gives any.
 fn promised_drop() -> Int? {
-  var session = ui.Session.new((80, 24))
-  page = session.render((edit provider) => with ui.View = edit provider { show() }).text()
-  rest = try page.cut_text("cools its neighbors by up to ").1
+  rest = try page().cut_text("cools its neighbors by up to ").1
   rest.cut_text("°").0.to_int()
 }
 
@@ -52,4 +57,93 @@ test "on any shore and all week, a pit takes no more from a neighbor than the he
 
   // Nor is the warning much too strong.
   expect (most - 10) * 1000 < worst <= most * 1000
+}
+
+// One cell of the table of hours.
+type Recipe { crumb: Crumb, degrees: Int, shortest: Int, longest: Int }
+
+fn number_in(text: Str) -> Int {
+  text.trim_suffix("°").to_int() else panic("it isn't a number")
+}
+
+fn cells_after(title: Str) -> List<Text> {
+  text = page()
+  row = text.lines().first_where(line => line.starts_with(title)) else panic("there's no such row")
+  row.trim_prefix(title).words().map(cell => "{cell}")
+}
+
+fn recipe_on_the_page(crumb: Crumb, column: Int) -> Recipe {
+  hours = cells_after(crumb.name)[column].split('-').map(text => number_in(text))
+  degrees = number_in(cells_after("Hours at")[column])
+  Recipe { crumb, degrees, shortest: hours[0], longest: hours[1] }
+}
+
+// Returns what a pot feels in these hours, if she starts to dig at `reading`. The hole is open for
+// 15 minutes before the pot is covered, and again for the last 10.
+fn felt_in(ground: Causes, reading: Heat, hours: Int) -> List<Heat> {
+  (open, turns) = (Causes { ..ground, digging: 300 }, hours * clock.turns_per_hour)
+  var now = reading, felt = List<Heat>()
+  for _ in 0..3 { now = heat.after_turn(now, open) }
+  for turn in 0..turns {
+    now = heat.after_turn(now, if turn < turns - 2 { ground } else { open })
+    felt.push(now)
+  }
+
+  felt
+}
+
+test "felt_in agrees with the game, while the air is steady from 11:00 until 17:00" {
+  var game = Game.new(1)
+  for _ in 0..2 { _ = game.act(:walk(:east)) }
+  for _ in 0..5 { _ = game.act(:walk(:north)) }
+  for _ in 0..3 { _ = game.act(:wait) }
+  _ = game.act(:walk(:north))
+  patch = game.shore.land.at(game.place)
+  ground = Causes { spring_water: patch.spring.water, spring: patch.flow, air: -4 * degree }
+  expected = felt_in(ground, game.shore.heats[game.place], hours: 5)
+
+  _ = game.act(:bury)
+  for _ in 0..5 { _ = game.act(:wait) }
+  _ = game.act(:probe)
+  _ = game.act(:dig)
+  expect game.on_board is some(pot) and pot.temperatures == expected
+}
+
+// Adds the spring that holds this ground at `reading`, if any flow is strong enough. Since a flow
+// is a whole number, the water is made a little cooler to suit it.
+fn held_at(reading: Heat, ground: Causes) -> Causes? {
+  loss = 10_000 * (reading - heat.after_turn(reading, ground))
+  spring = try Pull.of(loss.ceil_div(ground.spring_water - reading))
+  Causes { ..ground, spring, spring_water: reading + loss.ceil_div(spring) }
+}
+
+// These span the springs' water and the weather's air, from dry ground to a downpour by the lake.
+fn steady_grounds(reading: Heat) -> List<Causes> {
+  var grounds = List<Causes>()
+  for water in 106..=135 {
+    for air in -8..=7 by 3 {
+      for (rain, lake) in [(0, 0), (44, 0), (110, 119)] {
+        unheated = Causes { spring_water: water * degree, air: air * degree, rain, lake }
+        if held_at(reading, unheated) is some(ground) { grounds.push(ground) }
+      }
+    }
+  }
+
+  grounds
+}
+
+test "on any steady ground, every whole hour in the table gives the crumb that its row names" {
+  set_time_limit(120s)
+  recipe = recipe_on_the_page(each(Crumb.golden, :brown, :dark), each(0..4))
+
+  // The thermometer shows all three of these as the column's heading.
+  reading: Heat = recipe.degrees * degree + each(-50, 0, 49)
+  grounds = steady_grounds(reading)
+  expect grounds.size > 400 and recipe.shortest <= recipe.longest
+  for ground in grounds {
+    expect heat.after_turn(reading, ground) == reading
+    for hours in recipe.shortest..=recipe.longest {
+      expect Loaf.of(felt_in(ground, reading, hours)).crumb == recipe.crumb
+    }
+  }
 }
