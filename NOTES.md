@@ -1,13 +1,13 @@
 # Notes
 
 ## Open questions
+- The help's 43 hours for a dark loaf at 75° have almost nothing to spare. Ground at 74.95° also reads
+  75.0°, and over the fiercest spring it could give 598 of the 600 that dark takes. That needs air at
+  -5° or below throughout, and no frost lasts so long. Should the table say 44 even so?
 - The spec has her return "by her own notes". The map therefore never shows a pot, only her stones.
   But each burial goes into the notebook by itself, with its place, so a forgotten stone costs a
   look at the notebook and not a pot. Should she have to write that line herself?
 - The spec doesn't mention saving, so a game lasts one sitting, and Ctrl-C ends it without asking.
-- The help's hours are for a steady heat, but burying cools the ground for hours. So the shortest
-  time for a reading falls short: Q11 on shore 1 reads 80°, which should be golden in 12 hours, and
-  gives a gummy loaf then. The help says only that digging lets heat out. Should it say to allow more?
 - On the map a stone hides an open pit, and so does a reading until she presses `t`. A pit that she
   has forgotten can spoil a loaf beside it. Should the pit show through?
 - A pit that she opens as night falls can't be filled until morning, even beside a pot. Should she
@@ -24,6 +24,9 @@
 4. I never lose a pot. It stays where I buried it until I dig it up.
 5. An order is filled once at most, never after it's due, and never with bread that can't be eaten.
 6. Every shore has ground where the orders can be baked, and I can walk to it.
+7. On ground that would hold steady at one of the readings in the help's table, every whole hour in a
+   range gives the crumb that its row names. That goes from the reading that I take before I dig, to
+   the time in the ground that the cutting board shows.
 
 ## Other rules that a player would notice
 - A turn is five minutes, and time passes only when she acts. Stones and writing take no time.

@@ -76,6 +76,8 @@ they stop before anything is drawn.
 - The screens: the readings on the map, the notebook's page, the forecast, the cutting board and
   the feast. Most colors, and the picture of the loaf, aren't checked.
 - The hints, the thermometer's advice, the help's figures and the total of stars.
+- That the help's table of hours gives the crumbs that it names, digging included. Every hour of it is
+  baked on a model of steady ground, under many springs and skies.
 - The making of shores, weather and orders, the first morning's heat, and the snow, moss and steam.
 - That you can walk to all the land and so fetch any pot, and that a shore has ovens that neither
   fail nor flood. These are tried on generated seeds.

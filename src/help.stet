@@ -7,6 +7,9 @@ import ./paint
 
 const oven_degrees: [Int; 4] = [75, 85, 95, 105]
 
+// Burying cools the ground for hours, which costs a loaf up to about this many degree-hours.
+const baking_lost_to_digging = 40
+
 pub fn show() {
   ui.label("BREAD IN THE GROUND", style: paint.heading)
   ui.text("""
@@ -33,6 +36,7 @@ pub fn show() {
     )
   }
 
+  topic("", "These hours allow for the digging. Those below go by the pot's heat.")
   topic("Sweet", "14 hours between 60° and 85°. Nothing bakes below 60°.")
   topic("Crusty", "3 hours at 105°, or less if it's hotter. 20 hours at 110° burn it.")
   topic("Soggy", "3 hours below 45°.")
@@ -56,10 +60,11 @@ fn recipe_row(title: Str, cells: [Text], style: Style) {
   ui.label(title.pad_end(9) + cells.map(cell => cell.pad_end(10)).join(""), style: style)
 }
 
-// Returns the whole hours that give `crumb`, which is followed by `next`, in steady ground.
+// Returns the whole hours that give `crumb`, which is followed by `next`, in steady ground that
+// read `degrees` before she dug. The longest has no allowance, since some ground recovers quickly.
 fn hours_between(crumb: Crumb, next: Crumb, degrees: Int) -> Text {
   rate = degrees - loaf.bakes_above / heat.degree
-  "{crumb.from.ceil_div(rate)}-{(next.from - 1) / rate}"
+  "{(crumb.from + baking_lost_to_digging).ceil_div(rate)}-{(next.from - 1) / rate}"
 }
 
-expect hours_between(:golden, :brown, 85) == "10-15" and hours_between(:dark, :brick, 95) == "18-25"
+expect hours_between(:golden, :brown, 85) == "12-15" and hours_between(:dark, :brick, 95) == "19-25"
