@@ -4,16 +4,6 @@
 - The help's 43 hours for a dark loaf at 75° have almost nothing to spare. Ground at 74.95° also reads
   75.0°, and over the fiercest spring it could give 598 of the 600 that dark takes. That needs air at
   -5° or below throughout, and no frost lasts so long. Should the table say 44 even so?
-- The spec has her return "by her own notes". The map therefore never shows a pot, only her stones.
-  But each burial goes into the notebook by itself, with its place, so a forgotten stone costs a
-  look at the notebook and not a pot. Should she have to write that line herself?
-- The spec doesn't mention saving, so a game lasts one sitting, and Ctrl-C ends it without asking.
-- On the map a stone hides an open pit, and so does a reading until she presses `t`. A pit that she
-  has forgotten can spoil a loaf beside it. Should the pit show through?
-- A pit that she opens as night falls can't be filled until morning, even beside a pot. Should she
-  be allowed five minutes more?
-- A loaf has to be out of the ground by 18:00. If she starts to dig at 18:00 the order is still
-  listed, but lapses as she digs. Should the customer wait?
 
 ## Rules that must always hold
 1. My loaf is judged by the heat that its pot was really in, on every turn that it was buried, and
@@ -27,15 +17,23 @@
 7. On ground that would hold steady at one of the readings in the help's table, every whole hour in a
    range gives the crumb that its row names. That goes from the reading that I take before I dig, to
    the time in the ground that the cutting board shows.
+8. I can see every open pit on the map, even without color, unless it's under water or under my feet.
+9. The lake, the rain and a pit each cool by a fixed rate. Each turn, they close this much of the gap
+   between the ground and the water, which is at 3°, or for a pit the air. The rates add up.
+   - The lake: 15% under water. Above it, 0.01% for each millimeter short of 120 above the water.
+   - Rain: 0.44%, and 1.1% in a downpour.
+   - A pit: 3% for its own ground, and 0.45% for each of the eight places around it.
 
 ## Other rules that a player would notice
 - A turn is five minutes, and time passes only when she acts. Stones and writing take no time.
 - She works from 07:00 until 21:00. A job that's begun before dark is finished, and she can still set
-  or tip a stone where she stands. Sleep takes her home from anywhere, and on Saturday it lasts until
-  the feast.
+  or tip a stone, or fill a pit, where she stands. Sleep takes her home from anywhere, and on Saturday
+  it lasts until the feast.
+- A week lasts one sitting, and Ctrl-C ends it at once.
 - The game ends at 18:00 on Saturday, or as soon as every order has been filled or has lapsed. A job
   that would run past the feast is refused, and a loaf that's cut just as it begins can be given.
-- An order can still be filled at 18:00 exactly. A loaf is given, or not, as soon as it's cut.
+- An order can still be filled at 18:00 exactly, but the pot must be out of the ground by then. A loaf
+  is given, or not, as soon as it's cut.
 - A loaf earns three stars, less one for each shade that it's off, for a missing touch and for being
   soggy, but at least one. Nobody takes one that's raw, gummy, burnt or a brick.
 - A pot is at the temperature of its ground, from the turn after it's covered until it's out. So it
@@ -44,7 +42,11 @@
   degree. The map shows the latest one in whole degrees, faded after six hours.
 - The air is part of the weather, so a mild day can thaw frozen ground even while it rains.
 - The forecast is always right, and it never rains on Monday.
-- Floodwater hides a stone on the map, and doubles the time to step into it or to lift a pot from it.
-  She can't bury or open a pit in it, but she can fill one. It's the water as she begins that counts.
+- The map never shows a pot, but each burial goes into the notebook by itself, with its place.
+- An open pit is drawn as `\/` in place of any reading, or as `▲/` with a stone. The feast's map shows
+  only the heat, with no pits or stones.
+- Floodwater hides a stone or a pit on the map, though not a reading. It doubles the time to step into
+  it or to lift a pot from it. She can't bury or open a pit in it, but she can fill one. It's the water
+  as she begins that counts.
 - Lifting a pot fills its hole and takes its stone away. Any other pit stays open until she fills it.
 - Empty pots are filled with dough whenever she's at the hut.
