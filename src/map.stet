@@ -66,11 +66,15 @@ fn tile_at(game: Game, place: Place, layer: Layer, beat: Int) -> Tile {
 
   if place == game.place { return token("@ ", ink: 0xffffff, ground: 0xc2272d) }
   if place == game.shore.land.hut { return token(`/\`, ink: 0xffd98a, ground: 0x2f4a26) }
+
+  is_pit = game.shore.surface(place) == :pit
   if game.stones.has(place) and game.shore.above_water(place) > 0 {
-    return token("▲ ", ink: 0xffffff, ground: 0x6b4fa0)
+    return token(if is_pit { "▲/" } else { "▲ " }, ink: 0xffffff, ground: 0x6b4fa0)
   }
 
-  if layer == :readings and game.notebook.readings_at(place).last() is some((turn, found)) {
+  if layer == :readings
+      and not is_pit
+      and game.notebook.readings_at(place).last() is some((turn, found)) {
     return reading_tile(place, found, is_fresh: game.now() - turn <= fresh_turns)
   }
 

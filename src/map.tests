@@ -142,3 +142,57 @@ test "every stone is drawn, and a pot without one isn't" {
   expect ["R12", "R11", "R9"].all(name => shown_at(game, name) == "▲")
   expect drawn(game, :readings).text().count("▲") == 3
 }
+
+test "a pit shows in place of a reading and beside a stone, until it's filled" {
+  var game = at_the_oven()
+  (west, east) = (Action.walk(:west), Action.walk(:east))
+  layer = each(Layer.readings, :scenery)
+  play(edit game, [:probe, :dig])
+  expect shown_at(game, "R12", layer) == "@"
+  play(edit game, [east])
+  expect shown_at(game, "R12", layer) == `\/`
+  play(edit game, [west, :mark, east])
+  expect shown_at(game, "R12", layer) == "▲/"
+  play(edit game, [west, :dig, east])
+  expect shown_at(game, "R12", layer) == "▲"
+  play(edit game, [west, :mark, east])
+  expect shown_at(game, "R12") == "++"
+}
+
+test "floodwater hides a pit and its stone, and leaves the reading" {
+  var game = Game.new(1)
+  play(edit game, [Action.walk(:west)] + List.filled(13, Action.walk(:north)) + [:probe, :dig])
+  if each(false, true) { play(edit game, [:mark]) }
+  place = game.place
+  play(edit game, [Action.sleep] + List.filled(9, Action.wait))
+  expect game.shore.pits == [place] and game.shore.surface(place) == :flood
+  expect shown_at(game, "O4") == "++"
+  expect wisps.has(tile_at(game, place, :scenery, 0).glyph)
+}
+
+test "whatever she does, the map shows just the pits that aren't under water or her feet" (
+  seed: u32,
+  choices: List<u8>,
+) {
+  set_time_limit(120s)
+  jobs: List<Action> = [:dig, :dig, :probe, :mark, :bury, :keep, :wait, :sleep]
+  actions = jobs + grid.Direction.all.map(direction => Action.walk(direction))
+  var game = Game.new(seed)
+  for choice in choices.first_items(60) {
+    // Each day's work is at the water's edge, where the lake can reach it.
+    if game.place == game.shore.land.hut {
+      play(edit game, List.filled(grid.rows, Action.walk(:north))) catch _ {}
+    }
+
+    _ = game.act(actions[choice % actions.size]) catch _ { continue }
+    for layer in [Layer.readings, :scenery] {
+      for place in 0..grid.size {
+        glyph = tile_at(game, place, layer, beat: choice).glyph
+        shows =
+          game.shore.pits.has(place) and game.shore.above_water(place) > 0 and place != game.place
+        expect (glyph == "▲/") == (shows and game.stones.has(place))
+        expect (glyph == `\/`) == (shows and not game.stones.has(place))
+      }
+    }
+  }
+}
