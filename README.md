@@ -64,7 +64,8 @@ they stop before anything is drawn.
 **Actions**
 - There are always four pots, one to a hole. A buried one stays put until you dig at its place, and
   that lifts it, even under water. A stone stays until you tip it or lift its pot.
-- You can mark a pot that you've just buried, even after dark, unless the week is over.
+- You can mark a pot that you've just buried, and fill a pit that you've just opened, even after
+  dark, unless the week is over.
 - Each action takes exactly its time, and floodwater doubles a step or a lift. Only a step or sleep
   moves you.
 - An action is refused just when the rules in src/game_rules.stet forbid it, and then nothing

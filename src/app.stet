@@ -71,7 +71,6 @@ fn tell(outcome: Outcome, game: Game) -> Text {
     :gave(order, stars) => "{orders.stars_text(stars)} {order.customer} {thanks(stars)}"
     :kept(loaf) if loaf.is_edible() => "You eat it warm, standing in the steam."
     :kept(_) => "The ravens will have it, if they're hungry enough."
-    :opened_pit if game.is_dark() => "There's no pot here, and no light left to fill the pit."
     :opened_pit => "There's no pot here. The open pit will cool the ground around it; d fills it."
     :filled_pit => "You fill the pit, and tread it down."
     :set_stone => "You stand a stone on end."

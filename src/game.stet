@@ -83,6 +83,9 @@ pub type Game {
   claim @shore.pots.all_distinct(pot => pot.place)
   claim every pot in @shore.pots { pot.place != @shore.land.hut }
 
+  // No pot lies in an open pit, so the spade can only fill one.
+  claim every pot in @shore.pots { not @shore.pits.has(pot.place) }
+
   // Every reading in the notebook is the heat that its place had at the time that it gives.
   claim every entry in @notebook.entries {
     if entry.note is :reading(found) { shore.had_heat(@shore.past, entry.turn, entry.place, found) }
@@ -218,6 +221,9 @@ pub fn Game.act(edit self, action: Action) -> Outcome {
   // Whenever she buries a pot she can go on to mark it, unless the week is over.
   claim if succeeds and action is :bury { @allows(:mark) or @has_ended() }
 
+  // Likewise, she can always fill a pit that she has just opened.
+  claim if succeeds and result == :opened_pit { @allows(:dig) or @has_ended() }
+
   // A loaf that she gives fills the order that she named.
   claim if succeeds and action is :give(index) {
     @orders.all.get(index) is some(order)
@@ -240,10 +246,11 @@ pub fn Game.act(edit self, action: Action) -> Outcome {
   }
 
   if @is_over() { fail Refusal.week_is_over }
-  if action is not :give(_) | :keep | :write(_) {
-    if @on_board is not none { fail Refusal.hands_full }
-    if @is_dark() and action is not :sleep | :mark { fail Refusal.dark }
+  if @on_board is not none and action is not :give(_) | :keep | :write(_) {
+    fail Refusal.hands_full
   }
+
+  if @is_dark() and @needs_daylight(action) { fail Refusal.dark }
 
   match action {
     :walk(direction) => @walk(direction)
@@ -256,6 +263,14 @@ pub fn Game.act(edit self, action: Action) -> Outcome {
     :write(words) => @write(words)
     :wait => @wait()
     :sleep => @sleep()
+  }
+}
+
+fn Game.needs_daylight(self, action: Action) -> Bool {
+  match action {
+    :walk(_) | :probe | :bury | :wait => true
+    :dig => not @shore.pits.has(@place)
+    :mark | :sleep | :give(_) | :keep | :write(_) => false
   }
 }
 

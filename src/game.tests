@@ -61,6 +61,14 @@ test "a job that's begun before dark is finished, and its loaf is dealt with" {
   expect game.act(:mark) == :set_stone and game.act(:mark) == :took_stone
 }
 
+test "after dark she can't lift a pot, even one that she buried in a pit" {
+  var game = Game.new(1)
+  game.play([:walk(:north), :dig, :walk(:south)] + List.filled(12, Action.wait))
+  game.play(List.filled(5, Action.probe) + [:walk(:north), :bury])
+  expect game.stamp() == "Mon 21:00"
+  expect game.act(:dig) fails :dark
+}
+
 test "a refusal gives its real reason" {
   var game = Game.new(1)
   expect game.act(:mark) fails :hut_floor

@@ -65,7 +65,9 @@ spec fn Game.allows(self, action: Action) -> Bool {
     :walk(_) => can_work and @destination(action) is some(next) and @shore.land.at(next).height > 0
     :probe | :wait => can_work
     :bury => can_work and can_break_ground and not @is_on_a_pot() and @full_pots > 0
-    :dig => can_work and (can_break_ground or @is_on_a_pot() or @shore.pits.has(@place))
+    :dig if @is_on_a_pot() => can_work
+    :dig if @shore.pits.has(@place) => @on_board is none
+    :dig => can_work and can_break_ground
     :mark => @on_board is none and (is_outdoors or @stones.has(@place))
     :give(index) => @on_board is some(pot)
       and Loaf.of(pot.temperatures).is_edible()

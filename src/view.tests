@@ -194,9 +194,33 @@ test "she isn't told to mark a pot that's under a stone already" {
   expect not screen_after("ksb").contains("Mark it with s")
 }
 
-test "she isn't told to fill a pit once it's too dark to" {
-  screen = screen_after("{at_dusk}d")
-  expect screen.contains("Night has fallen") and not screen.contains("d fills it")
+// From the hut on Monday: she buries a pot at Q11 at 15:00, and has a pit open at P11 at 21:00.
+const pit_at_nightfall: Text = "lkkkkkk" + "w".repeat(7) + "bsh" + "w".repeat(5) + "pppppd"
+
+test "she's told that she can fill a pit that she opens as night falls, and she can" {
+  var player = Player.new()
+  opened = player.press(pit_at_nightfall)
+  for part in ["Mon 21:00", "P11: a pit", "d fills it", "Night has fallen"] {
+    expect opened.contains(part)
+  }
+
+  filled = player.press("d")
+  expect filled.contains("Mon 21:05") and filled.contains("You fill the pit")
+  refused = player.press("d")
+  expect refused.contains("Mon 21:05") and refused.contains("too dark")
+  expect player.app.game.shore.pits.is_empty()
+}
+
+test "filling a pit after dark saves the loaf beside it" {
+  (keys, summary, baking) = each(("d", "golden, sweet", 290), ("", "gummy", 163))
+  screen = screen_after("{pit_at_nightfall}{keys}zlkkkkkkd")
+  expect screen.lines()[0].trim() == "THE LOAF FROM Q11: {summary}"
+  expect screen.contains("Tue 07:45") and screen.contains("Baking: {baking} ")
+}
+
+test "at an open pit after dark, she still can't bury, probe, wait or walk" {
+  screen = screen_after(pit_at_nightfall + each("b", "p", "w", "l"))
+  expect screen.contains("Mon 21:00") and screen.contains("too dark")
 }
 
 // From the hut in the morning: she buries a pot at 18:00, and cuts a good loaf the next day.
