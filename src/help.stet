@@ -13,8 +13,8 @@ const baking_lost_to_digging = 40
 pub fn show() {
   ui.label("BREAD IN THE GROUND", style: paint.heading)
   ui.text("""
-    Hot channels wind under this shore. Find them, bury your pots of rye dough, and
-    have each loaf cut by the evening that it's due. The feast is on Saturday.
+    Hot channels wind under this shore. Find them, and bury your pots of rye dough.
+    A pot must be out of the ground by 18:00 on its due day. The feast is Saturday.
     """)
   ui.label("")
   topic("Signs", "Melted snow, moss and steam () hint at heat. Gravel can hide it.")

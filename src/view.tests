@@ -312,6 +312,30 @@ test "the help fits on the screen, with its recipes" {
   expect not screen.contains("…") and screen_after("??") == screen_after("")
 }
 
+test "the whole help is on a screen of 80 by 24, and gives the hour that a pot is due" {
+  var roomy = Player.new((120, 40))
+  whole = roomy.press("?")
+  screen = screen_after("?")
+  expect screen.words().list() == whole.words().list()
+  expect screen.contains("A pot must be out of the ground by 18:00")
+}
+
+// From the hut on Monday: she buries a pot at R12 on Tuesday, and waits there until 17:00.
+const an_hour_before_due: Text = "zy{to_the_oven}bs" + "w".repeat(10)
+
+test "a loaf that's cut at 18:00 is in time" {
+  var player = Player.new()
+  screen = player.press("{an_hour_before_due}pppppd")
+  expect screen.contains("Tue 18:00") and screen.contains("1  give it to Freyr")
+  expect player.press("1").contains("★★★ Freyr")
+}
+
+test "a customer doesn't wait for a pot that she starts to dig up at 18:00" {
+  screen = screen_after("{an_hour_before_due}wd")
+  expect screen.contains("Tue 18:10") and screen.contains("Freyr has given up waiting")
+  expect not screen.contains("give it to Freyr")
+}
+
 // From the hut on Monday: she probes C15, which holds steady all day, and covers a pot at 09:40.
 const bury_at_95: Text = "h".repeat(13) + "kkpb"
 
