@@ -52,8 +52,8 @@ they stop before anything is drawn.
 - Heat changes only as a turn passes, by one rule. Its causes are the place's own spring and the air,
   both as they are on that turn, and the rain, the lake and open pits. They account for the whole
   change, to within 0.004° of rounding.
-- Rain, the lake and pits act just in the rain, near the water, and at or beside a pit, and how hard
-  each cools depends on nothing else. The rates themselves are only tested, and loosely.
+- Rain, the lake and pits act just in the rain, near the water, and at or beside a pit, and each
+  cools at exactly the rate that NOTES.md gives.
 - Only a spring can warm ground above the air. Under the same air, more rain, lake or digging never
   leaves it warmer on that turn, or more than 0.004° warmer on a later one.
 - Springs pulse, fade and wake on time. One that fades or wakes does so gradually, and never turns

@@ -128,6 +128,15 @@ fn causes(land: Land, weather: Weather, pits: [Place], place: Place, turn: Turn)
   claim (result.lake > 0) == (land.at(place).height - weather.at(turn).lake < 120)
   claim (result.digging > 0) == pits.any(pit => grid.distance(pit, place) <= 1)
 
+  // Players plan by these rates, which NOTES.md gives.
+  spec above_water = land.at(place).height - weather.at(turn).lake
+  claim if above_water <= 0 { result.lake == 1500 }
+  claim if 0 < above_water < 120 { result.lake == 120 - above_water }
+  claim if weather.at(turn).sky == :rain { result.rain == 44 }
+  claim if weather.at(turn).sky == :downpour { result.rain == 110 }
+  spec pits_beside = pits.count(pit => grid.distance(pit, place) == 1)
+  claim result.digging == 45 * pits_beside + if pits.has(place) { 300 } else { 0 }
+
   (patch, hour) = (land.at(place), weather.at(turn))
   Causes {
     spring_water: patch.spring.water,

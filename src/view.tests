@@ -109,6 +109,28 @@ test "the line under the map gives the latest reading here, with the time that i
   expect notebook.lines()[2].contains("Mon 10:10  R12  thermometer {second}")
 }
 
+// From the hut to O4, which is hot until the lake comes over it.
+const to_the_beach: Text = "h" + "k".repeat(13)
+
+test "floodwater cools the ground at the rate that players know" {
+  line = line_under_the_map(screen_after("zy{to_the_beach}" + "w".repeat(8) + "p"))
+  expect line.starts_with("O4: floodwater") and line.ends_with(" 30.9° on Tue 16:10.")
+}
+
+test "rain cools the ground at the rate that players know" {
+  screen = screen_after("zylkkkkkkwwwwp")
+  line = line_under_the_map(screen)
+  expect screen.lines()[0].contains(" rain, ")
+  expect line.starts_with("Q11: ") and line.ends_with(" 66.8° on Tue 11:10.")
+}
+
+test "the lake's edge and an open pit cool the ground at the rates that players know" {
+  var player = Player.new()
+  expect line_under_the_map(player.press("{to_the_beach}p")).ends_with(" 105.8° on Mon 09:20.")
+  line = line_under_the_map(player.press("dwwwp"))
+  expect line.starts_with("O4: a pit") and line.ends_with(" 68.5° on Mon 12:10.")
+}
+
 test "the line under the map names the ground that she's on" {
   (keys, words) = each(
     ("k", "P16: deep snow,"),
