@@ -83,9 +83,6 @@ pub type Game {
   claim @shore.pots.all_distinct(pot => pot.place)
   claim every pot in @shore.pots { pot.place != @shore.land.hut }
 
-  // No pot lies in an open pit, so the spade can only fill one.
-  claim every pot in @shore.pots { not @shore.pits.has(pot.place) }
-
   // Every reading in the notebook is the heat that its place had at the time that it gives.
   claim every entry in @notebook.entries {
     if entry.note is :reading(found) { shore.had_heat(@shore.past, entry.turn, entry.place, found) }
@@ -269,7 +266,7 @@ pub fn Game.act(edit self, action: Action) -> Outcome {
 fn Game.needs_daylight(self, action: Action) -> Bool {
   match action {
     :walk(_) | :probe | :bury | :wait => true
-    :dig => not @shore.pits.has(@place)
+    :dig => @shore.has_pot(@place) or not @shore.pits.has(@place)
     :mark | :sleep | :give(_) | :keep | :write(_) => false
   }
 }
