@@ -60,6 +60,8 @@ they stop before anything is drawn.
   back.
 - A pit opens or closes only where you dig or bury. No other action affects the heat, except by
   letting time pass.
+- Until the feast, the map's mark for an open pit is `\/`, or `▲/` with a stone, unless it's under
+  water or under your feet. Putting that mark on the screen is only tested.
 
 **Actions**
 - There are always four pots, one to a hole. A buried one stays put until you dig at its place, and

@@ -83,6 +83,9 @@ pub type Game {
   claim @shore.pots.all_distinct(pot => pot.place)
   claim every pot in @shore.pots { pot.place != @shore.land.hut }
 
+  // Nor does the hut hide a pit.
+  claim not @shore.pits.has(@shore.land.hut)
+
   // Every reading in the notebook is the heat that its place had at the time that it gives.
   claim every entry in @notebook.entries {
     if entry.note is :reading(found) { shore.had_heat(@shore.past, entry.turn, entry.place, found) }
@@ -335,7 +338,7 @@ fn Game.dig(edit self) -> Outcome {
 
 // This works under water too, so that a flood can spoil a loaf but never take its pot.
 fn Game.lift(edit self) -> Outcome {
-  proved require @on_board is none
+  proved require @on_board is none, @shore.has_pot(@place)
 
   turns = @slowed_by_water(@place, turns_to_dig)
   @need_time(turns)

@@ -60,6 +60,12 @@ fn ruler_style(is_hers: Bool) -> Style {
 }
 
 fn tile_at(game: Game, place: Place, layer: Layer, beat: Int) -> Tile {
+  // Until the feast, only water or her own feet can hide an open pit.
+  spec is_dry = not game.shore.land.is_lake(place) and game.shore.above_water(place) > 0
+  claim if layer != :heat and game.shore.pits.has(place) and is_dry and place != game.place {
+    result.glyph == if game.stones.has(place) { "▲/" } else { `\/` }
+  }
+
   if layer == :heat and not game.shore.land.is_lake(place) {
     return heat_tile(place, game.shore.heats[place])
   }
