@@ -4,6 +4,9 @@
 - The help's 43 hours for a dark loaf at 75° have almost nothing to spare. Ground at 74.95° also reads
   75.0°, and over the fiercest spring it could give 598 of the 600 that dark takes. That needs air at
   -5° or below throughout, and no frost lasts so long. Should the table say 44 even so?
+- The help's "3 hours at 105°" for a crust goes by the pot's heat, as it says. From a reading of 105°
+  it can take 8 hours, because of the digging. Should the help give that figure too?
+- The feast's map shows only the heat, with no pits, stones or hut. Should it show pits?
 
 ## Rules that must always hold
 1. My loaf is judged by the heat that its pot was really in, on every turn that it was buried, and
@@ -43,8 +46,7 @@
 - The air is part of the weather, so a mild day can thaw frozen ground even while it rains.
 - The forecast is always right, and it never rains on Monday.
 - The map never shows a pot, but each burial goes into the notebook by itself, with its place.
-- An open pit is drawn as `\/` in place of any reading, or as `▲/` with a stone. The feast's map shows
-  only the heat, with no pits or stones.
+- An open pit is drawn as `\/` in place of any reading, or as `▲/` with a stone.
 - Floodwater hides a stone or a pit on the map, though not a reading. It doubles the time to step into
   it or to lift a pot from it. She can't bury or open a pit in it, but she can fill one. It's the water
   as she begins that counts.

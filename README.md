@@ -27,7 +27,7 @@ and sleep. Go back in the morning and dig.
 
 ## What's proved
 These hold on every shore, for every action. The proofs start once a key has become an action, and
-they stop before anything is drawn.
+they stop before anything is put on the screen.
 
 **Loaves and orders**
 - A pot records the real heat of its own ground for every turn from its burial until it's lifted,
