@@ -166,13 +166,11 @@ pub fn Game.act(edit self, action: Action) -> Outcome {
 
   // The notebook gets one true line for each probe, burial, loaf or remark, and no others.
   claim @notebook.entries
-      == if succeeds and @note_after(action) is some(note) {
-        old @notebook.entries + [Entry { turn: @shore.now, place: @place, note }]
-      } else {
-        old @notebook.entries
-      } by {
-    cases action
-  }
+    == if succeeds and @note_after(action) is some(note) {
+      old @notebook.entries + [Entry { turn: @shore.now, place: @place, note }]
+    } else {
+      old @notebook.entries
+    }
 
   // A pot stays where it was buried, unless she digs there. Then it's on the board.
   claim every pot in old @shore.pots {
