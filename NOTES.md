@@ -1,25 +1,23 @@
 # Notes
 
 ## Open questions
-- The help's 43 hours for a dark loaf at 75° have almost nothing to spare. Ground at 74.95° also reads
-  75.0°, and over the fiercest spring it could give 598 of the 600 that dark takes. That needs air at
-  -5° or below throughout, and no frost lasts so long. Should the table say 44 even so?
-- The help's "3 hours at 105°" for a crust goes by the pot's heat, as it says. From a reading of 105°
-  it can take 8 hours, because of the digging. Should the help give that figure too?
-- The feast's map shows only the heat, with no pits, stones or hut. Should it show pits?
+- If the last order is filled or lapses before 18:00 on Saturday, the week ends at once, as it always
+  has. A pot that she's carrying then stays uncut, like those in the ground, since nobody is left to
+  take its loaf. Should it be cut even so, for her to see?
 
 ## Rules that must always hold
 1. My loaf is judged by the heat that its pot was really in, on every turn that it was buried, and
-   by nothing else.
+   by nothing else. If I move it, each of those turns counts once, at the heat of the hole that it was in.
 2. The thermometer never lies, and a reading stays in my notebook with the exact time that I took it.
 3. The ground's heat changes only through the springs, the weather, the lake and my digging. Rainwater,
    the lake and my spade only ever cool it.
-4. I never lose a pot. It stays where I buried it until I dig it up.
+4. I always have four pots. One stays where I buried it until I dig it up, and no loaf is ever lost,
+   doubled or swapped with another by moving it.
 5. An order is filled once at most, never after it's due, and never with bread that can't be eaten.
 6. Every shore has ground where the orders can be baked, and I can walk to it.
 7. On ground that would hold steady at one of the readings in the help's table, every whole hour in a
-   range gives the crumb that its row names. That goes from the reading that I take before I dig, to
-   the time in the ground that the cutting board shows.
+   range gives the crumb that its row names, for a pot that's buried once. That goes from the reading
+   that I take before I dig, to the time in the ground that the cutting board shows.
 8. I can see every open pit on the map, even without color, unless it's under water or under my feet.
 9. The lake, the rain and a pit each cool by a fixed rate. Each turn, they close this much of the gap
    between the ground and the water, which is at 3°, or for a pit the air. The rates add up.
@@ -28,10 +26,10 @@
    - A pit: 3% for its own ground, and 0.45% for each of the eight places around it.
 
 ## Other rules that a player would notice
-- A turn is five minutes, and time passes only when she acts. Stones and writing take no time.
+- A turn is five minutes, and time passes only when she acts. Stones, cutting and writing take no time.
 - She works from 07:00 until 21:00. A job that's begun before dark is finished, and she can still set
-  or tip a stone, or fill a pit, where she stands. Sleep takes her home from anywhere, and on Saturday
-  it lasts until the feast.
+  or tip a stone, or fill a pit, where she stands, or cut the pot that she carries. Sleep takes her
+  home from anywhere, and on Saturday it lasts until the feast.
 - A week lasts one sitting, and Ctrl-C ends it at once.
 - The game ends at 18:00 on Saturday, or as soon as every order has been filled or has lapsed. A job
   that would run past the feast is refused, and a loaf that's cut just as it begins can be given.
@@ -51,4 +49,14 @@
   it or to lift a pot from it. She can't bury or open a pit in it, but she can fill one. It's the water
   as she begins that counts.
 - Lifting a pot fills its hole and takes its stone away. Any other pit stays open until she fills it.
-- Empty pots are filled with dough whenever she's at the hut.
+- Empty pots are filled with dough whenever she's at the hut, even one that she has just cut there.
+- She can lift a pot without cutting it, by the same digging, and carries one such pot at most. It's
+  neither full nor empty. A straw comes out wet from a raw loaf, sticky from a gummy one, and clean
+  from any other, even a brick.
+- While she carries an uncut pot, that's the one that she buries. After more than two hours out since
+  its latest lift, its loaf has set: she's told once, and it keeps but can't be buried. It's the time as
+  she begins that counts. By day she's told to cut it first, whatever ground she's on.
+- A loaf's time is its whole time in the ground. The board names its last hole, and its chart leaves
+  out the time between holes.
+- A pot that she's carrying at 18:00 on Saturday is cut then, after any loaf on the board, even if that
+  loaf fills the last order.
