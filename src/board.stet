@@ -6,7 +6,7 @@ import ./grid
 import ./heat { Heat, degree }
 import ./loaf { Crumb, Loaf }
 import ./paint { rgb }
-import ./shore { Pot }
+import ./pot { Pot }
 
 const loaf_columns = 26
 const chart_columns = 44
@@ -28,8 +28,8 @@ table look_of(crumb: Crumb) -> Look {
 }
 
 pub fn show(pot: Pot) {
-  loaf = Loaf.of(pot.temperatures)
-  ui.label("THE LOAF FROM {grid.name(pot.place)}: {loaf.summary()}", style: paint.heading)
+  loaf = Loaf.of(pot.temperatures())
+  ui.label("THE LOAF FROM {grid.name(pot.latest.place)}: {loaf.summary()}", style: paint.heading)
   ui.label("")
   ui.row(height: :fixed(chart_rows + 1), gap: 2, padding: (1, 0), () => {
     ui.canvas(width: :fixed(loaf_columns), (edit frame) => draw_loaf(edit frame, loaf))
@@ -43,10 +43,11 @@ pub fn show(pot: Pot) {
 
 // A pot takes time to dig up, so it has some temperatures.
 fn figures(pot: Pot) -> Text {
-  low = pot.temperatures.min() else panic("the pot has no temperatures")
-  high = pot.temperatures.max() else panic("the pot has no temperatures")
-  time = clock.span(pot.temperatures.size)
-  "{time} in the ground, between {heat.text(low)} and {heat.text(high)}."
+  low = pot.temperatures().min() else panic("the pot has no temperatures")
+  high = pot.temperatures().max() else panic("the pot has no temperatures")
+  time = clock.span(pot.turns_buried())
+  burials = if pot.earlier.is_empty() { "" } else { " in {pot.earlier.size + 1} burials" }
+  "{time} in the ground{burials}, between {heat.text(low)} and {heat.text(high)}."
 }
 
 fn baking_scale(loaf: Loaf) -> Text {
@@ -113,8 +114,9 @@ fn draw_chart(edit frame: Frame, pot: Pot) {
     frame.put(0, row, "{(chart_rows - row) * degrees_per_row}°".pad_start(left - 1), paint.faint)
   }
 
+  temperatures = pot.temperatures()
   for column in 0..chart_columns {
-    degrees = column_mean(pot.temperatures, column) / degree
+    degrees = column_mean(temperatures, column) / degree
     eighths = degrees * 8 / degrees_per_row
     for level in 0..chart_rows {
       bar = bars[(eighths - 8 * level).clamp(0, 8)]
@@ -124,8 +126,8 @@ fn draw_chart(edit frame: Frame, pot: Pot) {
     }
   }
 
-  lifted = clock.stamp(pot.buried_at + pot.temperatures.size)
-  frame.put(left, chart_rows, clock.stamp(pot.buried_at), paint.faint)
+  lifted = clock.stamp(pot.latest.until())
+  frame.put(left, chart_rows, clock.stamp(pot.first_buried_at()), paint.faint)
   frame.put(left + chart_columns - lifted.size, chart_rows, lifted, paint.faint)
 }
 

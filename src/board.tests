@@ -1,5 +1,10 @@
+import ./pot { Burial }
+
 fn board_for(temperatures: [Heat]) -> Text {
-  pot = Pot { place: 30, buried_at: clock.at(0, 12), temperatures: copy temperatures }
+  board_of(Pot { latest: Burial { place: 30, buried_at: clock.at(0, 12), temperatures } })
+}
+
+fn board_of(pot: Pot) -> Text {
   var session = ui.Session.new((80, 24))
   session.render((edit provider) => with ui.View = edit provider { show(pot) }).text()
 }
@@ -26,6 +31,25 @@ test "a long bake is judged from its first turn to its last" {
   for part in ["dark, crusty, sweet, soggy", "105h30", "between 30.0° and 110.0°", "Baking: 600"] {
     expect board.contains(part)
   }
+}
+
+test "a loaf from three holes has them all, end to end, and nothing from between them" {
+  burials = [(10, 0, 105_000), (20, 1, 22_500), (30, 3, 105_000)].map(((place, day, felt)) => {
+    Burial { place, buried_at: clock.at(day, 12), temperatures: List.filled(44, Heat(felt)) }
+  })
+
+  board = board_of(Pot { earlier: burials[..2], latest: burials[2] })
+  expect board.lines()[0].trim() == "THE LOAF FROM E2: golden, crusty, soggy"
+  expect board.contains("11h00 in the ground in 3 burials, between 22.5° and 105.0°.")
+  expect board.contains("Baking: 330 ")
+  expect board.lines()[10].words().list()[1..] == ["Mon", "12:00", "Thu", "15:40"]
+  expect board.lines()[4]
+    .trim_end()
+    .ends_with("90° {"█".repeat(14)}▁{" ".repeat(14)}▁{"█".repeat(14)}")
+}
+
+test "a single burial isn't counted" {
+  expect board_for([90_000, 80_000]).contains("0h10 in the ground, between 80.0° and 90.0°.")
 }
 
 test "the tasting notes tell only of what the loaf has" {

@@ -8,7 +8,8 @@ import ./heat { Heat }
 import ./loaf { Loaf }
 import ./notebook { Entry, Note, Notebook }
 import ./orders { Order, Orders, Stars }
-import ./shore { Pot, Shore }
+import ./pot { Burial, Pot }
+import ./shore { Shore }
 
 const dawn_hour = 7
 const dusk_hour = 21
@@ -80,8 +81,8 @@ pub type Game {
   claim @full_pots + @empty_pots + @shore.pots.size == pot_count
 
   // No pot is hidden under another, or under the hut.
-  claim @shore.pots.all_distinct(pot => pot.place)
-  claim every pot in @shore.pots { pot.place != @shore.land.hut }
+  claim @shore.pots.all_distinct(pot => pot.latest.place)
+  claim every pot in @shore.pots { pot.latest.place != @shore.land.hut }
 
   // Nor does the hut hide a pit.
   claim not @shore.pits.has(@shore.land.hut)
@@ -92,7 +93,9 @@ pub type Game {
   }
 
   // The loaf on the board has felt every turn from its burial until now.
-  claim if @on_board is some(pot) { shore.has_felt_the_ground(pot, @shore.past) }
+  claim if @on_board is some(pot) {
+    shore.has_felt_the_ground(pot, @shore.past) and pot.latest.until() == @shore.now
+  }
 
   // Most rules are claimed of `act`. These also bind any method that's added beside it.
   claim every method {
@@ -176,25 +179,25 @@ pub fn Game.act(edit self, action: Action) -> Outcome {
   claim every pot in old @shore.pots {
     (any kept in @shore.pots { is_same_pot(pot, kept) })
       or (action is :dig
-        and pot.place == @place
+        and pot.latest.place == @place
         and @on_board is some(cut)
         and is_same_pot(pot, cut))
   }
 
   // Only burying adds a pot. It's under her feet, and its record starts once it's covered.
   claim if succeeds and action is :bury {
-    @shore.pots.has(Pot { place: @place, buried_at: @shore.now })
+    @shore.pots.has(Pot { latest: Burial { place: @place, buried_at: @shore.now } })
   }
 
   claim every pot in @shore.pots {
     (any earlier in old @shore.pots { is_same_pot(pot, earlier) })
-      or (action is :bury and pot.place == @place)
+      or (action is :bury and pot.latest.place == @place)
   }
 
   // Digging over a pot always lifts it, and its loaf stays on the board until it's used, just once.
   spec lifts = succeeds and action is :dig and (old self).is_on_a_pot()
   claim if lifts {
-    @on_board is some(cut) and cut.place == @place and not @is_on_a_pot()
+    @on_board is some(cut) and cut.latest.place == @place and not @is_on_a_pot()
   } else if succeeds and action is :give(_) | :keep {
     @on_board is none
   } else {
@@ -240,9 +243,9 @@ pub fn Game.act(edit self, action: Action) -> Outcome {
         and before.placed <= @shore.now <= before.due
         and @on_board is none
         and old @on_board is some(pot)
-        and Loaf.of(pot.temperatures).is_edible()
+        and Loaf.of(pot.temperatures()).is_edible()
         and @orders.all[index]
-          == Order { ..before, stars: before.wish.stars_for(Loaf.of(pot.temperatures)) })
+          == Order { ..before, stars: before.wish.stars_for(Loaf.of(pot.temperatures())) })
   }
 
   if @is_over() { fail Refusal.week_is_over }
@@ -349,14 +352,14 @@ fn Game.lift(edit self) -> Outcome {
   pot = @shore.lift(@place)
   @empty_pots += 1
   @remove_stone()
-  @note(:lifted(pot.buried_at, Loaf.of(pot.temperatures)))
+  @note(:cut(pot.turns_buried(), Loaf.of(pot.temperatures())))
   @on_board = pot
   :lifted
 }
 
 fn Game.give(edit self, index: Int) -> Outcome {
   pot = @on_board else fail Refusal.no_loaf
-  stars = @orders.fill(index, Loaf.of(pot.temperatures), @now()) catch rejection {
+  stars = @orders.fill(index, Loaf.of(pot.temperatures()), @now()) catch rejection {
     fail match rejection {
       :not_open => Refusal.not_open
       :inedible => Refusal.inedible
@@ -369,7 +372,7 @@ fn Game.give(edit self, index: Int) -> Outcome {
 
 fn Game.keep(edit self) -> Outcome {
   pot = @on_board.take() else fail Refusal.no_loaf
-  :kept(Loaf.of(pot.temperatures))
+  :kept(Loaf.of(pot.temperatures()))
 }
 
 // She sets a stone here, or takes away the one that's here. Neither takes any time.

@@ -100,7 +100,8 @@ test "a lifted pot has the ground's heat from every turn, night and digging incl
 
   game.play([:sleep, :walk(:north), :walk(:north)])
   expect game.act(:dig) == :lifted
-  expect game.on_board == Pot { place, buried_at: clock.at(0, 8) + 5, temperatures: seen }
+  expect game.on_board
+    == Pot { latest: Burial { place, buried_at: clock.at(0, 8) + 5, temperatures: seen } }
   expect game.shore.pots.is_empty() and game.shore.pits.is_empty()
 }
 
@@ -199,6 +200,6 @@ test "a pot that's buried anywhere can be fetched on any later day" (
     + List.filled(grid.row_of(game.place) - grid.row_of(place), Action.walk(:north))
 
   game.play(route + [:bury] + List.filled(1 + nights % 5, Action.sleep) + route + [:dig])
-  expect game.on_board is some(pot) and pot.place == place
-  expect game.on_board is some(pot) and pot.buried_at + pot.temperatures.size == game.now()
+  expect game.on_board is some(pot) and pot.latest.place == place
+  expect game.on_board is some(pot) and pot.first_buried_at() + pot.turns_buried() == game.now()
 }

@@ -4,7 +4,11 @@
 // constants or helpers, or one slip would change both a rule and its check.
 part of game
 
-spec fn is_same_pot(a: Pot, b: Pot) -> Bool { a.place == b.place and a.buried_at == b.buried_at }
+spec fn is_same_pot(a: Pot, b: Pot) -> Bool {
+  a.earlier == b.earlier
+    and a.latest.place == b.latest.place
+    and a.latest.buried_at == b.latest.buried_at
+}
 
 // Counted from the midnight before Monday.
 spec fn Game.minute(self) -> Int { 5 * @shore.now }
@@ -20,7 +24,7 @@ spec fn Game.is_flooded(self, place: Place) -> Bool {
 }
 
 spec fn Game.is_on_a_pot(self) -> Bool {
-  any pot in @shore.pots { pot.place == @place }
+  any pot in @shore.pots { pot.latest.place == @place }
 }
 
 // Where the action leaves her. It's none for a step off the map.
@@ -70,7 +74,7 @@ spec fn Game.allows(self, action: Action) -> Bool {
     :dig => can_work and can_break_ground
     :mark => @on_board is none and (is_outdoors or @stones.has(@place))
     :give(index) => @on_board is some(pot)
-      and Loaf.of(pot.temperatures).is_edible()
+      and Loaf.of(pot.temperatures()).is_edible()
       and @orders.all.get(index) is some(order)
       and order.stars is none
       and order.placed <= @shore.now <= order.due
@@ -85,7 +89,7 @@ spec fn Game.note_after(self, action: Action) -> Note? {
   match action {
     :probe => Note.reading(@shore.heats[@place])
     :bury => Note.buried
-    :dig if @on_board is some(pot) => Note.lifted(pot.buried_at, Loaf.of(pot.temperatures))
+    :dig if @on_board is some(pot) => Note.cut(pot.temperatures().size, Loaf.of(pot.temperatures()))
     :write(words) => Note.remark(words)
     else => none
   }

@@ -114,7 +114,7 @@ test "felt_in agrees with the game, while the air is steady from 11:00 until 17:
   for _ in 0..5 { _ = game.act(:wait) }
   _ = game.act(:probe)
   _ = game.act(:dig)
-  expect game.on_board is some(pot) and pot.temperatures == expected
+  expect game.on_board is some(pot) and pot.temperatures() == expected
 }
 
 // Adds the spring that holds this ground at `reading`, if any flow is strong enough. Since a flow

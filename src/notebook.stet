@@ -4,7 +4,7 @@ import ./grid { Place }
 import ./heat { Heat }
 import ./loaf { Loaf }
 
-pub type Note = reading(Heat) | buried | lifted(since: Turn, Loaf) | remark(Text)
+pub type Note = reading(Heat) | buried | cut(turns_buried: Int, Loaf) | remark(Text)
 
 pub data Entry { turn: Turn, place: Place, note: Note }
 
@@ -32,7 +32,7 @@ pub fn Entry.line(self) -> Text {
   what = match @note {
     :reading(found) => "thermometer {heat.text(found)}"
     :buried => "buried a pot"
-    :lifted(since, loaf) => "cut a loaf after {clock.span(@turn - since)}: {loaf.summary()}"
+    :cut(turns, loaf) => "cut a loaf after {clock.span(turns)}: {loaf.summary()}"
     :remark(words) => "“{words}”"
   }
 

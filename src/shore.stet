@@ -4,6 +4,7 @@ import ./clock { Turn, first_turn, last_turn }
 import ./grid { Place }
 import ./heat { Causes, Heat, Pull, degree }
 import ./land { Land }
+import ./pot { Burial, Pot }
 import ./weather { Weather }
 
 // The lake soaks and chills ground that's within this many millimeters of it.
@@ -15,9 +16,6 @@ const thin_snow = 20
 type SnowDepth = Int where 0 <= it <= deepest_snow
 
 pub type Surface = lake | flood | pit | snow | slush | moss | birch | sand | earth
-
-// `temperatures` has one for each turn since the pot was buried.
-pub data Pot { place: Place, buried_at: Turn, temperatures: List<Heat> = [] }
 
 pub type Shore {
   pub readonly land: Land,
@@ -37,7 +35,9 @@ pub type Shore {
   claim @pits.all_distinct(pit => pit)
 
   // Every pot has felt every turn since it was buried, just as its ground did.
-  claim every pot in @pots { has_felt_the_ground(pot, @past) }
+  claim every pot in @pots {
+    has_felt_the_ground(pot, @past) and pot.latest.until() == @now
+  }
 
   // Heat changes only as a turn passes, and then only through that turn's causes.
   claim every method {
@@ -62,10 +62,13 @@ pub spec fn had_heat(past: [List<Heat>], turn: Int, place: Int, found: Int) -> B
 }
 
 pub spec fn has_felt_the_ground(pot: Pot, past: [List<Heat>]) -> Bool {
-  pot.buried_at + pot.temperatures.size == first_turn + past.size - 1
-    and every index, felt in pot.temperatures {
-      had_heat(past, pot.buried_at + 1 + index, pot.place, felt)
-    }
+  is_true_record(pot.latest, past) and every burial in pot.earlier { is_true_record(burial, past) }
+}
+
+spec fn is_true_record(burial: Burial, past: [List<Heat>]) -> Bool {
+  every index, felt in burial.temperatures {
+    had_heat(past, burial.buried_at + 1 + index, burial.place, felt)
+  }
 }
 
 // Whether the whole shore's heat changed by the one rule during `turn`, with just these pits open.
@@ -107,7 +110,7 @@ pub fn Shore.pass_turn(edit self) {
   @snow = List.filled_by(grid.size, place => @next_snow(place))
   @heats = heats
   @past = proof_only(@past + [@heats])
-  for edit pot in @pots { pot.temperatures.push(@heats[pot.place]) }
+  for edit pot in @pots { pot.latest.temperatures.push(@heats[pot.latest.place]) }
   @now += 1
 }
 
@@ -237,12 +240,14 @@ pub fn Shore.open_pit(edit self, place: Place) { @pits.push_unique(place) }
 
 pub fn Shore.fill_pit(edit self, place: Place) { @pits.retain(pit => pit != place) }
 
-pub fn Shore.has_pot(self, place: Place) -> Bool { @pots.any(pot => pot.place == place) }
+pub fn Shore.has_pot(self, place: Place) -> Bool { @pots.any(pot => pot.latest.place == place) }
 
-pub fn Shore.bury(edit self, place: Place) { @pots.push(Pot { place, buried_at: @now }) }
+pub fn Shore.bury(edit self, place: Place) {
+  @pots.push(Pot { latest: Burial { place, buried_at: @now } })
+}
 
 pub fn Shore.lift(edit self, place: Place) -> Pot {
-  index = @pots.find_where(pot => pot.place == place) else panic("there's no pot there")
+  index = @pots.find_where(pot => pot.latest.place == place) else panic("there's no pot there")
   @pots.remove(index)
 }
 

@@ -75,8 +75,8 @@ fn pots(game: Game) {
 
   var unmarked = 0
   for pot in game.shore.pots {
-    if game.stones.has(pot.place) {
-      ui.label("▲ {grid.name(pot.place).pad_end(3)} down {clock.span(game.now() - pot.buried_at)}")
+    if game.stones.has(pot.latest.place) {
+      ui.label("▲ {grid.name(pot.latest.place).pad_end(3)} down {clock.span(pot.turns_buried())}")
     } else {
       unmarked += 1
     }

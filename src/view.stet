@@ -13,7 +13,8 @@ import ./loaf { Loaf }
 import ./map
 import ./orders
 import ./paint
-import ./shore { Pot, Surface }
+import ./pot { Pot }
+import ./shore { Surface }
 import ./sidebar
 
 const columns = 80
@@ -123,7 +124,7 @@ fn board_page(edit app: App, pot: Pot) {
   board.show(pot)
   ui.label(app.message, style: paint.warning)
   ui.spacer()
-  loaf = Loaf.of(pot.temperatures)
+  loaf = Loaf.of(pot.temperatures())
   var chosen: Size? = none
   for position, index in app.game.orders.open(app.game.now()) {
     order = app.game.orders.all[index]

@@ -1,0 +1,22 @@
+// A pot of dough, with the record of each hole that it has been in.
+import ./clock { Turn }
+import ./grid { Place }
+import ./heat { Heat }
+
+// `temperatures` has one for each turn since the pot was covered, until it's lifted.
+pub data Burial { place: Place, buried_at: Turn, temperatures: List<Heat> = [] }
+
+// `earlier` has the oldest first.
+pub data Pot { earlier: List<Burial> = [], latest: Burial }
+
+// That's the turn when the pot was lifted, or the present one if it's still down.
+pub fn Burial.until(self) -> Int { @buried_at + @temperatures.size }
+
+pub fn Pot.first_buried_at(self) -> Turn { @earlier.first()?.buried_at else @latest.buried_at }
+
+// Returns the heat of every turn that it has spent in the ground, end to end.
+pub fn Pot.temperatures(self) -> List<Heat> {
+  @earlier.flat_map(burial => burial.temperatures) + @latest.temperatures
+}
+
+pub fn Pot.turns_buried(self) -> Int { @temperatures().size }
