@@ -5,7 +5,7 @@ import random
 import ./clock { Turn, last_turn, turns_per_hour }
 import ./grid { Direction, Place }
 import ./heat { Heat }
-import ./loaf { Loaf }
+import ./loaf { Loaf, Straw }
 import ./notebook { Entry, Note, Notebook }
 import ./orders { Order, Orders, Stars }
 import ./pot { Burial, Pot }
@@ -25,6 +25,8 @@ pub type Action =
   | probe
   | bury
   | dig
+  | unearth
+  | cut
   | mark
   | give(order: Int)
   | keep
@@ -39,6 +41,8 @@ pub type Outcome =
   | probed(Heat)
   | buried
   | lifted
+  | unearthed(Straw)
+  | cut
   | opened_pit
   | filled_pit
   | gave(Order, Stars)
@@ -59,6 +63,9 @@ pub table Refusal | message: Str {
   flooded         | "The hole would fill with water."
   no_dough        | "You have no dough. Empty pots are filled again at the hut."
   occupied        | "Your spade rings on a lid. There's a pot here already."
+  no_pot_here     | "There's no pot here to lift."
+  has_uncut_pot   | "You're carrying an uncut pot already. You can't manage two."
+  no_uncut_pot    | "You aren't carrying an uncut pot."
   hands_full      | "Decide what to do with the loaf first."
   no_loaf         | "You have no loaf."
   not_open        | "Nobody is waiting for that order."
@@ -71,14 +78,15 @@ pub type Game {
   pub readonly place: Place,
   pub readonly notebook: Notebook = Notebook.new(),
   pub readonly stones: List<Place> = [],
-  // The pot that she has just lifted, until she has decided what to do with its loaf.
+  // The pot that she has just cut, until she has decided what to do with its loaf.
   pub readonly on_board: Pot? = none,
   // The pots that she carries.
   pub readonly full_pots: Size = pot_count,
   pub readonly empty_pots: Size = 0,
+  pub readonly uncut: Pot? = none,
 }
   // No pot is ever lost.
-  claim @full_pots + @empty_pots + @shore.pots.size == pot_count
+  claim @full_pots + @empty_pots + @shore.pots.size + (if @uncut is none { 0 } else { 1 }) == 4
 
   // No pot is hidden under another, or under the hut.
   claim @shore.pots.all_distinct(pot => pot.latest.place)
@@ -92,10 +100,9 @@ pub type Game {
     if entry.note is :reading(found) { shore.had_heat(@shore.past, entry.turn, entry.place, found) }
   }
 
-  // The loaf on the board has felt every turn from its burial until now.
-  claim if @on_board is some(pot) {
-    shore.has_felt_the_ground(pot, @shore.past) and pot.latest.until() == @shore.now
-  }
+  // A loaf that's out of the ground has felt every turn of each of its burials.
+  claim if @on_board is some(pot) { shore.has_felt_the_ground(pot, @shore.past) }
+  claim if @uncut is some(pot) { shore.has_felt_the_ground(pot, @shore.past) }
 
   // Most rules are claimed of `act`. These also bind any method that's added beside it.
   claim every method {
@@ -144,7 +151,7 @@ pub fn Game.act(edit self, action: Action) -> Outcome {
 
   // A pit opens or closes only under her spade. Digging opens one in whole ground that has no pot,
   // and any other spadework leaves the ground whole.
-  spec uses_spade = succeeds and action is :dig | :bury
+  spec uses_spade = succeeds and action is :dig | :unearth | :bury
   claim every place: Place {
     @shore.pits.has(place)
       == if uses_spade and place == old @place {
@@ -167,7 +174,7 @@ pub fn Game.act(edit self, action: Action) -> Outcome {
         == Entry { turn: @shore.now, place: @place, note: :reading(@shore.heats[@place]) }
   }
 
-  // The notebook gets one true line for each probe, burial, loaf or remark, and no others.
+  // The notebook gets one true line for each probe, burial, straw, loaf or remark, and no others.
   claim @notebook.entries
     == if succeeds and @note_after(action) is some(note) {
       old @notebook.entries + [Entry { turn: @shore.now, place: @place, note }]
@@ -175,13 +182,13 @@ pub fn Game.act(edit self, action: Action) -> Outcome {
       old @notebook.entries
     }
 
-  // A pot stays where it was buried, unless she digs there. Then it's on the board.
+  // A pot stays where it was buried, unless she digs there. Then it's on the board, or uncut.
   claim every pot in old @shore.pots {
     (any kept in @shore.pots { is_same_pot(pot, kept) })
-      or (action is :dig
+      or (action is :dig | :unearth
         and pot.latest.place == @place
-        and @on_board is some(cut)
-        and is_same_pot(pot, cut))
+        and @dug_up_by(action) is some(lifted)
+        and is_same_pot(pot, lifted))
   }
 
   // Only burying adds a pot. It's under her feet, and its record starts once it's covered.
@@ -194,21 +201,39 @@ pub fn Game.act(edit self, action: Action) -> Outcome {
       or (action is :bury and pot.latest.place == @place)
   }
 
-  // Digging over a pot always lifts it, and its loaf stays on the board until it's used, just once.
-  spec lifts = succeeds and action is :dig and (old self).is_on_a_pot()
+  // Digging over a pot always lifts it, and its record runs until it's out.
+  spec lifts = succeeds and action is :dig | :unearth and (old self).is_on_a_pot()
   claim if lifts {
-    @on_board is some(cut) and cut.latest.place == @place and not @is_on_a_pot()
+    @dug_up_by(action) is some(pot)
+      and pot.latest.place == @place
+      and pot.latest.until() == @shore.now
+      and not @is_on_a_pot()
+  }
+
+  // She's told what the straw shows, and nothing happens to the pot while she carries it.
+  claim if succeeds and action is :unearth {
+    @uncut is some(pot) and result == :unearthed(straw_from(pot))
+  } else if succeeds and action is :cut {
+    @uncut is none
+  } else {
+    @uncut == old @uncut
+  }
+
+  // A loaf that's cut stays on the board until it's used, just once.
+  spec cuts = (lifts and action is :dig) or (succeeds and action is :cut)
+  claim if cuts {
+    @on_board is not none and if action is :cut { @on_board == old @uncut }
   } else if succeeds and action is :give(_) | :keep {
     @on_board is none
   } else {
     @on_board == old @on_board
   }
 
-  // A lifted pot stays empty until she comes home.
-  claim if succeeds and action is :walk(_) | :sleep and @place == @shore.land.hut {
+  // A pot that's cut stays empty until she's at home.
+  claim if succeeds and action is :walk(_) | :sleep | :cut and @place == @shore.land.hut {
     @empty_pots == 0
   } else {
-    @empty_pots == old @empty_pots + if lifts { 1 } else { 0 }
+    @empty_pots == old @empty_pots + if cuts { 1 } else { 0 }
   }
 
   // A stone stands until she tips it over, or lifts the pot under it.
@@ -260,6 +285,8 @@ pub fn Game.act(edit self, action: Action) -> Outcome {
     :probe => @probe()
     :bury => @bury()
     :dig => @dig()
+    :unearth => @unearth()
+    :cut => @cut()
     :mark => @mark()
     :give(index) => @give(index)
     :keep => @keep()
@@ -271,9 +298,9 @@ pub fn Game.act(edit self, action: Action) -> Outcome {
 
 fn Game.needs_daylight(self, action: Action) -> Bool {
   match action {
-    :walk(_) | :probe | :bury | :wait => true
+    :walk(_) | :probe | :bury | :unearth | :wait => true
     :dig => @shore.has_pot(@place) or not @shore.pits.has(@place)
-    :mark | :sleep | :give(_) | :keep | :write(_) => false
+    :cut | :mark | :sleep | :give(_) | :keep | :write(_) => false
   }
 }
 
@@ -325,7 +352,14 @@ fn Game.bury(edit self) -> Outcome {
 fn Game.dig(edit self) -> Outcome {
   proved require @on_board is none
 
-  if @shore.has_pot(@place) { return @lift() }
+  if @shore.has_pot(@place) {
+    @uncover()
+    pot = @shore.lift(@place)
+    @empty_pots += 1
+    @put_on_board(pot)
+    return :lifted
+  }
+
   if @shore.pits.has(@place) {
     @pass(turns_to_fill)
     @shore.fill_pit(@place)
@@ -339,8 +373,22 @@ fn Game.dig(edit self) -> Outcome {
   :opened_pit
 }
 
-// This works under water too, so that a flood can spoil a loaf but never take its pot.
-fn Game.lift(edit self) -> Outcome {
+fn Game.unearth(edit self) -> Outcome {
+  proved require @on_board is none
+
+  if @uncut is not none { fail Refusal.has_uncut_pot }
+  if not @shore.has_pot(@place) { fail Refusal.no_pot_here }
+  @uncover()
+  pot = @shore.lift(@place)
+  @uncut = pot
+  straw = Loaf.of(pot.temperatures()).straw()
+  @note(:unearthed(pot.turns_buried(), straw))
+  :unearthed(straw)
+}
+
+// The spadework of lifting a pot. It works under water too, so that a flood can spoil a loaf but
+// never take its pot.
+fn Game.uncover(edit self) {
   proved require @on_board is none, @shore.has_pot(@place)
 
   turns = @slowed_by_water(@place, turns_to_dig)
@@ -349,12 +397,22 @@ fn Game.lift(edit self) -> Outcome {
   @shore.open_pit(@place)
   @pass(turns)
   @shore.fill_pit(@place)
-  pot = @shore.lift(@place)
-  @empty_pots += 1
   @remove_stone()
+}
+
+fn Game.cut(edit self) -> Outcome {
+  pot = @uncut.take() else fail Refusal.no_uncut_pot
+  @empty_pots += 1
+  if @place == @shore.land.hut { @refill_pots() }
+  @put_on_board(pot)
+  :cut
+}
+
+fn Game.put_on_board(edit self, take pot: Pot) {
+  proved require shore.has_felt_the_ground(pot, @shore.past)
+
   @note(:cut(pot.turns_buried(), Loaf.of(pot.temperatures())))
   @on_board = pot
-  :lifted
 }
 
 fn Game.give(edit self, index: Int) -> Outcome {

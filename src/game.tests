@@ -203,3 +203,50 @@ test "a pot that's buried anywhere can be fetched on any later day" (
   expect game.on_board is some(pot) and pot.latest.place == place
   expect game.on_board is some(pot) and pot.first_buried_at() + pot.turns_buried() == game.now()
 }
+
+test "unearthing a pot and cutting it comes to the same as digging it up, even under water" {
+  var dug = Game.new(1)
+  dug.go_to_the_water()
+  dug.play([:bury, :mark, :wait])
+  if each(false, true) {
+    dug.play([:sleep, :sleep])
+    dug.go_to_the_water()
+    expect dug.shore.surface(dug.place) == :flood
+  }
+
+  var tried = copy dug
+  dug.play([:dig])
+  tried.play([:unearth])
+  expect tried.stones.is_empty() and tried.shore.pits.is_empty() and tried.on_board is none
+  tried.play([:cut])
+  expect tried.now() == dug.now() and tried.shore.heats == dug.shore.heats
+  expect tried.on_board == dug.on_board and (tried.full_pots, tried.empty_pots) == (3, 1)
+}
+
+test "she's told why she can't unearth or cut a pot" {
+  var game = Game.new(1)
+  expect game.act(:cut) fails :no_uncut_pot
+  expect game.act(:unearth) fails :no_pot_here
+  game.play([:walk(:north), :bury, :walk(:north), :bury, :unearth, :walk(:south)])
+  expect game.act(:unearth) fails :has_uncut_pot
+  game.play([:dig])
+  expect game.act(:cut) fails :hands_full
+}
+
+test "after dark she can cut a pot, but not unearth one" {
+  var game = Game.new(1)
+  game.play([:walk(:north), :bury, :walk(:north), :bury, :unearth, :walk(:south)])
+  game.play(List.filled(13, Action.wait) + [:cut, :keep])
+  expect game.stamp() == "Mon 21:00"
+  expect game.act(:unearth) fails :dark
+}
+
+test "the hut leaves an uncut pot alone, and fills it as soon as it's cut there" {
+  var game = Game.new(1)
+  game.play([:walk(:north), :bury, :unearth])
+  lifted = copy game.uncut
+  game.play([each(Action.walk(:south), :sleep)])
+  expect game.uncut == lifted and (game.full_pots, game.empty_pots) == (3, 0)
+  game.play([:cut])
+  expect game.on_board == lifted and (game.full_pots, game.empty_pots) == (4, 0)
+}

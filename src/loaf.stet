@@ -27,6 +27,9 @@ pub table Crumb | from: Int | is_edible: Bool {
 
 pub type Crust = soft | crusty | burnt
 
+// How a straw comes out of a loaf that hasn't been cut.
+pub type Straw = wet | sticky | clean
+
 pub data Loaf {
   baking: Int,  // in degree-hours
   crumb: Crumb,
@@ -95,6 +98,14 @@ pub fn Loaf.is_edible(self) -> Bool {
   claim result == (@crumb is :golden | :brown | :dark and @crust is :soft | :crusty)
 
   @crumb.is_edible and @crust != :burnt
+}
+
+pub fn Loaf.straw(self) -> Straw {
+  match @crumb {
+    :raw => :wet
+    :gummy => :sticky
+    :golden | :brown | :dark | :brick => :clean
+  }
 }
 
 // As in "brown, sweet".

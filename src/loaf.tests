@@ -38,3 +38,9 @@ test "the same mean temperature can make different bread" {
   expect baked([(20 * hour, 65)]) == "raw"
   expect baked([(10 * hour, 100), (10 * hour, 30)]) == "brown, soggy"
 }
+
+test "the straw tells only whether the crumb is raw, gummy or neither" {
+  (crumb, crust) = (each(Crumb.all), each(Crust.all))
+  tried = Loaf { baking: crumb.from, crumb, crust, is_sweet: false, is_soggy: each(false, true) }
+  expect tried.straw().name == ["wet", "sticky", "clean", "clean", "clean", "clean"][Int(crumb)]
+}

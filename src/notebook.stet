@@ -2,9 +2,14 @@
 import ./clock { Turn }
 import ./grid { Place }
 import ./heat { Heat }
-import ./loaf { Loaf }
+import ./loaf { Loaf, Straw }
 
-pub type Note = reading(Heat) | buried | cut(turns_buried: Int, Loaf) | remark(Text)
+pub type Note =
+  | reading(Heat)
+  | buried
+  | unearthed(turns_buried: Int, Straw)
+  | cut(turns_buried: Int, Loaf)
+  | remark(Text)
 
 pub data Entry { turn: Turn, place: Place, note: Note }
 
@@ -32,6 +37,7 @@ pub fn Entry.line(self) -> Text {
   what = match @note {
     :reading(found) => "thermometer {heat.text(found)}"
     :buried => "buried a pot"
+    :unearthed(turns, straw) => "lifted a pot after {clock.span(turns)}: {straw.name}"
     :cut(turns, loaf) => "cut a loaf after {clock.span(turns)}: {loaf.summary()}"
     :remark(words) => "“{words}”"
   }

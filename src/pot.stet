@@ -20,3 +20,5 @@ pub fn Pot.temperatures(self) -> List<Heat> {
 }
 
 pub fn Pot.turns_buried(self) -> Int { @temperatures().size }
+
+pub fn Pot.turns_out(self, now: Turn) -> Int { now - @latest.until() }

@@ -73,6 +73,10 @@ fn pots(game: Game) {
     Run { text: "{game.full_pots} full, {game.empty_pots} empty" },
   ])
 
+  if game.uncut is some(pot) {
+    ui.label("uncut, out {clock.span(pot.turns_out(game.now()))}")
+  }
+
   var unmarked = 0
   for pot in game.shore.pots {
     if game.stones.has(pot.latest.place) {

@@ -1,6 +1,6 @@
 // What the screen shows, and what each key does.
 import extra/term_ui as ui
-import extra/tui { Key, Style }
+import extra/tui { Key, Run, Style }
 import ./app { App, Question }
 import ./board
 import ./clock
@@ -33,8 +33,24 @@ const action_keys: List<(Key, Action)> = [
   (:char('p'), :probe),
   (:char('b'), :bury),
   (:char('d'), :dig),
+  (:char('u'), :unearth),
+  (:char('c'), :cut),
   (:char('s'), :mark),
   (:char('w'), :wait),
+]
+
+const key_hints: List<(Text, Text)> = [
+  ("p", "probe"),
+  ("b", "bury"),
+  ("d", "dig"),
+  ("u", "lift"),
+  ("c", "cut"),
+  ("s", "stone"),
+  ("w", "wait"),
+  ("z", "sleep"),
+  ("n", "notes"),
+  ("?", "help"),
+  ("q", "quit"),
 ]
 
 // This runs again after every key or timer, so change the state only inside a handler.
@@ -104,10 +120,12 @@ fn shore_page(edit app: App) {
     ui.text(app.message, style: if app.is_refusal { paint.warning } else { Style {} })
   })
 
-  ui.label(
-    "p probe  b bury  d dig  s stone  w wait  z sleep  n notebook  ? help  q quit",
-    style: paint.faint,
-  )
+  // There's only room for one space between these, so each key is brighter than its word.
+  hints = key_hints.flat_map(((key, word)) => [
+    Run { text: key },
+    Run { text: " {word} ", style: paint.faint },
+  ])
+  ui.styled_text(hints, wraps: false)
 
   for (key, action) in action_keys {
     if ui.is_pressed(key) { app.act(action) }

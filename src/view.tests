@@ -445,6 +445,9 @@ const moves: List<Text> = [
   "b",
   "bs",
   "d",
+  "u",
+  "bu",
+  "c",
   "s",
   "t",
   "w",
@@ -470,7 +473,8 @@ test "whatever is typed, the screen fits and no pot goes missing" (choices: List
     screen = player.press(moves[choice % moves.size])
     game = player.app.game
     expect not screen.contains("…")
-    expect game.full_pots + game.empty_pots + game.shore.pots.size == 4
+    uncut_pots = if game.uncut is none { 0 } else { 1 }
+    expect game.full_pots + game.empty_pots + uncut_pots + game.shore.pots.size == 4
   }
 }
 
@@ -479,4 +483,34 @@ test "a long notebook opens at its end, and scrolls back even after she has writ
   screen = player.press("p".repeat(40) + "nwenough\r")
   expect screen.contains("enough") and not screen.contains("Mon 08:10")
   expect player.press(up.repeat(30)).contains("Mon 08:10")
+}
+
+fn expect_parts(screen: Str, parts: [Str]) {
+  for part in parts { expect screen.contains(part) }
+}
+
+test "the line of keys gives u and c, and still fits" {
+  expect screen_after("").lines()[23].trim()
+    == "p probe b bury d dig u lift c cut s stone w wait z sleep n notes ? help q quit"
+}
+
+// From the hut on Monday: she has a pot out of C15 at 16:40, an hour too soon.
+const lift_too_soon: Text = bury_at_95 + "w".repeat(7) + "pppu"
+
+test "a pot that's lifted uncut tells her just the straw's word" {
+  var player = Player.new()
+  lifted = player.press(lift_too_soon)
+  expect_parts(lifted, ["Mon 16:40", "sticky", "3 full, 0 empty", "uncut, out 0h00"])
+  expect player.press("wpl").contains("uncut, out 0h35")
+
+  notes = player.press("n")
+  expect notes.lines()[6].trim() == "Mon 16:40  C15  lifted a pot after 7h00: sticky"
+  expect not lifted.contains("gummy") and not notes.contains("gummy")
+}
+
+test "c and u are refused when there's no pot for them" {
+  var player = Player.new()
+  expect_parts(player.press("c"), ["Mon 08:00", "aren't carrying an uncut pot"])
+  expect_parts(player.press("{to_the_oven}u"), ["Mon 08:35", "no pot here"])
+  expect player.app.game.shore.pits.is_empty()
 }
