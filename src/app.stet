@@ -31,14 +31,18 @@ pub fn App.act(edit self, action: Action) {
     return
   }
 
-  (@message, @is_refusal) = (tell(outcome, @game), false)
-  for order in @game.orders.all {
-    if news_of(order, before, @game.now()) is some(news) { @message = "{@message} {news}".trim() }
+  sentences = [tell(outcome, @game)] + news_since(before, @game)
+  (@message, @is_refusal) = (sentences.join(" ").trim(), false)
+}
+
+fn news_since(before: Turn, game: Game) -> List<Text> {
+  var news = game.orders.all.filter_map(order => news_of(order, before, game.now()))
+  if game.uncut is some(pot) and pot.has_set(game.now()) and not pot.has_set(before) {
+    news.push("Your uncut loaf has set.")
   }
 
-  if @game.is_dark() and @game.on_board is none {
-    @message = "{@message} Night has fallen. Press z to go home.".trim()
-  }
+  if game.is_dark() and game.on_board is none { news.push("Night has fallen. Press z to go home.") }
+  news
 }
 
 fn news_of(order: Order, before: Turn, now: Turn) -> Text? {

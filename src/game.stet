@@ -64,8 +64,9 @@ pub table Refusal | message: Str {
   no_dough        | "You have no dough. Empty pots are filled again at the hut."
   occupied        | "Your spade rings on a lid. There's a pot here already."
   no_pot_here     | "There's no pot here to lift."
-  has_uncut_pot   | "You're carrying an uncut pot already. You can't manage two."
+  has_uncut_pot   | "You're carrying an uncut pot already. Bury it or cut it first."
   no_uncut_pot    | "You aren't carrying an uncut pot."
+  has_set         | "That loaf has set, and can't be buried again. Cut it first, with c."
   hands_full      | "Decide what to do with the loaf first."
   no_loaf         | "You have no loaf."
   not_open        | "Nobody is waiting for that order."
@@ -176,7 +177,7 @@ pub fn Game.act(edit self, action: Action) -> Outcome {
 
   // The notebook gets one true line for each probe, burial, straw, loaf or remark, and no others.
   claim @notebook.entries
-    == if succeeds and @note_after(action) is some(note) {
+    == if succeeds and @note_after(action, had_uncut_pot: old @uncut is not none) is some(note) {
       old @notebook.entries + [Entry { turn: @shore.now, place: @place, note }]
     } else {
       old @notebook.entries
@@ -191,9 +192,16 @@ pub fn Game.act(edit self, action: Action) -> Outcome {
         and is_same_pot(pot, lifted))
   }
 
-  // Only burying adds a pot. It's under her feet, and its record starts once it's covered.
+  // Only burying adds a pot. It's under her feet, and its new record starts once it's covered.
+  // It's the uncut pot if she had one, with all of its burials, and otherwise fresh dough.
   claim if succeeds and action is :bury {
-    @shore.pots.has(Pot { latest: Burial { place: @place, buried_at: @shore.now } })
+    @shore.pots.last() is some(pot)
+      and pot.latest == Burial { place: @place, buried_at: @shore.now }
+      and if old @uncut is some(moved) {
+        pot.earlier == moved.earlier + [moved.latest]
+      } else {
+        pot.earlier.is_empty()
+      }
   }
 
   claim every pot in @shore.pots {
@@ -213,7 +221,7 @@ pub fn Game.act(edit self, action: Action) -> Outcome {
   // She's told what the straw shows, and nothing happens to the pot while she carries it.
   claim if succeeds and action is :unearth {
     @uncut is some(pot) and result == :unearthed(straw_from(pot))
-  } else if succeeds and action is :cut {
+  } else if succeeds and action is :cut | :bury {
     @uncut is none
   } else {
     @uncut == old @uncut
@@ -329,22 +337,29 @@ fn Game.probe(edit self) -> Outcome {
   :probed(found)
 }
 
-// A pit that's already open saves her the digging.
+// An uncut pot always goes before fresh dough. A pit that's already open saves her the digging.
 fn Game.bury(edit self) -> Outcome {
   proved require @on_board is none
 
+  if @uncut is some(pot) and pot.has_set(@now()) { fail Refusal.has_set }
   @need_diggable_ground()
   if @shore.has_pot(@place) { fail Refusal.occupied }
-  if @full_pots == 0 { fail Refusal.no_dough }
+  if @uncut is none and @full_pots == 0 { fail Refusal.no_dough }
   turns = turns_to_fill + if @shore.pits.has(@place) { 0 } else { turns_to_dig }
   @need_time(turns)
 
   @shore.open_pit(@place)
   @pass(turns)
   @shore.fill_pit(@place)
-  @shore.bury(@place)
-  @full_pots -= 1
-  @note(:buried)
+  if @uncut.take() is some(pot) {
+    @shore.bury(@place, earlier: pot.earlier + [pot.latest])
+    @note(:buried_again)
+  } else {
+    @shore.bury(@place)
+    @full_pots -= 1
+    @note(:buried)
+  }
+
   :buried
 }
 

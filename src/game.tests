@@ -250,3 +250,23 @@ test "the hut leaves an uncut pot alone, and fills it as soon as it's cut there"
   game.play([:cut])
   expect game.on_board == lifted and (game.full_pots, game.empty_pots) == (4, 0)
 }
+
+test "burying a pot again needs the usual ground, but no dough" {
+  var game = Game.new(1)
+  for _ in 0..4 { game.play([:walk(:north), :bury]) }
+  game.play([:unearth, :walk(:south)])
+  expect game.act(:bury) fails :occupied
+  game.play([:walk(:east), :dig])
+  expect game.minutes_taken(:bury) == 5 and (game.full_pots, game.shore.pots.size) == (0, 4)
+  game.play([:unearth, :walk(:west)] + List.filled(3, Action.walk(:south)))
+  expect game.act(:bury) fails :hut_floor
+}
+
+test "each lift starts the two hours anew" {
+  var game = Game.new(1)
+  game.play([:walk(:north), :bury])
+  two_hours = List.filled(12, Action.probe)
+  for _ in 0..3 { game.play([Action.unearth] + two_hours + [:bury]) }
+  game.play([Action.unearth] + two_hours + [:walk(:north)])
+  expect game.act(:bury) fails :has_set
+}

@@ -61,6 +61,11 @@ spec fn Game.has_ended(self) -> Bool {
   @on_board is none and (@minute() == feast_minute() or not is_any_order_left)
 }
 
+spec fn Game.has_a_pot_to_bury(self) -> Bool {
+  pot = @uncut else return @full_pots > 0
+  @minute() - 5 * (pot.latest.buried_at + pot.latest.temperatures.size) <= 120
+}
+
 spec fn Game.allows(self, action: Action) -> Bool {
   if @has_ended() or @minute() + @minutes_for(action) > feast_minute() { return false }
   can_work = @on_board is none and @is_daytime()
@@ -69,7 +74,7 @@ spec fn Game.allows(self, action: Action) -> Bool {
   match action {
     :walk(_) => can_work and @destination(action) is some(next) and @shore.land.at(next).height > 0
     :probe | :wait => can_work
-    :bury => can_work and can_break_ground and not @is_on_a_pot() and @full_pots > 0
+    :bury => can_work and can_break_ground and not @is_on_a_pot() and @has_a_pot_to_bury()
     :dig if @is_on_a_pot() => can_work
     :dig if @shore.pits.has(@place) => @on_board is none
     :dig => can_work and can_break_ground
@@ -98,10 +103,10 @@ spec fn straw_from(pot: Pot) -> Straw {
 }
 
 // What belongs in the notebook, now that this action has been done.
-spec fn Game.note_after(self, action: Action) -> Note? {
+spec fn Game.note_after(self, action: Action, had_uncut_pot: Bool) -> Note? {
   match action {
     :probe => Note.reading(@shore.heats[@place])
-    :bury => Note.buried
+    :bury => if had_uncut_pot { Note.buried_again } else { Note.buried }
     :unearth if @uncut is some(pot) => Note.unearthed(pot.temperatures().size, straw_from(pot))
     :dig | :cut if @on_board is some(pot) =>
       Note.cut(pot.temperatures().size, Loaf.of(pot.temperatures()))

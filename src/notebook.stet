@@ -7,6 +7,7 @@ import ./loaf { Loaf, Straw }
 pub type Note =
   | reading(Heat)
   | buried
+  | buried_again
   | unearthed(turns_buried: Int, Straw)
   | cut(turns_buried: Int, Loaf)
   | remark(Text)
@@ -37,6 +38,7 @@ pub fn Entry.line(self) -> Text {
   what = match @note {
     :reading(found) => "thermometer {heat.text(found)}"
     :buried => "buried a pot"
+    :buried_again => "buried a pot again"
     :unearthed(turns, straw) => "lifted a pot after {clock.span(turns)}: {straw.name}"
     :cut(turns, loaf) => "cut a loaf after {clock.span(turns)}: {loaf.summary()}"
     :remark(words) => "“{words}”"

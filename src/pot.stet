@@ -1,7 +1,9 @@
 // A pot of dough, with the record of each hole that it has been in.
-import ./clock { Turn }
+import ./clock { Turn, turns_per_hour }
 import ./grid { Place }
 import ./heat { Heat }
+
+const most_turns_out = 2 * turns_per_hour
 
 // `temperatures` has one for each turn since the pot was covered, until it's lifted.
 pub data Burial { place: Place, buried_at: Turn, temperatures: List<Heat> = [] }
@@ -22,3 +24,6 @@ pub fn Pot.temperatures(self) -> List<Heat> {
 pub fn Pot.turns_buried(self) -> Int { @temperatures().size }
 
 pub fn Pot.turns_out(self, now: Turn) -> Int { now - @latest.until() }
+
+// A loaf that has set can't be buried again.
+pub fn Pot.has_set(self, now: Turn) -> Bool { @turns_out(now) > most_turns_out }

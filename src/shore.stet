@@ -242,8 +242,8 @@ pub fn Shore.fill_pit(edit self, place: Place) { @pits.retain(pit => pit != plac
 
 pub fn Shore.has_pot(self, place: Place) -> Bool { @pots.any(pot => pot.latest.place == place) }
 
-pub fn Shore.bury(edit self, place: Place) {
-  @pots.push(Pot { latest: Burial { place, buried_at: @now } })
+pub fn Shore.bury(edit self, place: Place, take earlier: List<Burial> = []) {
+  @pots.push(Pot { earlier, latest: Burial { place, buried_at: @now } })
 }
 
 pub fn Shore.lift(edit self, place: Place) -> Pot {

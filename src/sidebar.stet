@@ -74,7 +74,8 @@ fn pots(game: Game) {
   ])
 
   if game.uncut is some(pot) {
-    ui.label("uncut, out {clock.span(pot.turns_out(game.now()))}")
+    out = clock.span(pot.turns_out(game.now()))
+    ui.label(if pot.has_set(game.now()) { "uncut, set" } else { "uncut, out {out}" })
   }
 
   var unmarked = 0
