@@ -21,6 +21,8 @@ pub type App {
   pub draft: Text = "",
   pub shows_readings: Bool = true,
 }
+  // A pot that she's carrying as the feast begins is cut without a key.
+  claim not @game.must_cut()
 
 pub fn App.new(seed: u32) -> App { App { seed, game: Game.new(seed) } }
 
@@ -33,12 +35,19 @@ pub fn App.act(edit self, action: Action) {
 
   sentences = [tell(outcome, @game)] + news_since(before, @game)
   (@message, @is_refusal) = (sentences.join(" ").trim(), false)
+  if @game.must_cut() {
+    _ = @game.act(:cut) catch _ { panic("she can always cut it then") }
+  }
 }
 
 fn news_since(before: Turn, game: Game) -> List<Text> {
   var news = game.orders.all.filter_map(order => news_of(order, before, game.now()))
   if game.uncut is some(pot) and pot.has_set(game.now()) and not pot.has_set(before) {
     news.push("Your uncut loaf has set.")
+  }
+
+  if game.must_cut() {
+    news.push("The feast begins, so you cut the loaf that you were carrying.")
   }
 
   if game.is_dark() and game.on_board is none { news.push("Night has fallen. Press z to go home.") }
@@ -77,6 +86,7 @@ fn tell(outcome: Outcome, game: Game) -> Text {
     :gave(order, stars) => "{orders.stars_text(stars)} {order.customer} {thanks(stars)}"
     :kept(loaf) if loaf.is_edible() => "You eat it warm, standing in the steam."
     :kept(_) => "The ravens will have it, if they're hungry enough."
+    :opened_pit if game.must_cut() => "There's no pot here."
     :opened_pit => "There's no pot here. The open pit will cool the ground around it; d fills it."
     :filled_pit => "You fill the pit, and tread it down."
     :set_stone => "You stand a stone on end."

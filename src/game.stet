@@ -130,7 +130,14 @@ pub fn Game.is_dark(self) -> Bool { not (dawn_hour <= clock.hour_of(@now()) < du
 pub fn Game.is_over(self) -> Bool {
   claim result == @has_ended()
 
-  @on_board is none and (@now() == last_turn or @orders.are_settled(@now()))
+  @on_board is none and not @must_cut() and (@now() == last_turn or @orders.are_settled(@now()))
+}
+
+// The feast waits for the pot that she carries, and cutting it is then all that she can do.
+pub fn Game.must_cut(self) -> Bool {
+  claim result == @is_keeping_the_feast_waiting()
+
+  @now() == last_turn and @on_board is none and @uncut is not none
 }
 
 // Fails with a Refusal, and changes nothing, if she can't do that now.
@@ -286,6 +293,7 @@ pub fn Game.act(edit self, action: Action) -> Outcome {
     fail Refusal.hands_full
   }
 
+  if @must_cut() and action is not :cut { fail Refusal.no_time }
   if @is_dark() and @needs_daylight(action) { fail Refusal.dark }
 
   match action {

@@ -270,3 +270,12 @@ test "each lift starts the two hours anew" {
   game.play([Action.unearth] + two_hours + [:walk(:north)])
   expect game.act(:bury) fails :has_set
 }
+
+test "the feast waits for an uncut pot, and she can do nothing but cut it" {
+  var game = Game.new(1)
+  game.play([:walk(:north), :bury, :unearth] + List.filled(6, Action.sleep))
+  expect game.stamp() == "Sat 18:00" and not game.is_over()
+  expect game.act(each(Action.wait, :sleep, :dig, :mark, :bury)) fails :no_time
+  game.play([:cut, :keep])
+  expect game.is_over()
+}

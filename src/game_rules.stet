@@ -55,10 +55,15 @@ spec fn Game.is_daytime(self) -> Bool {
   minute_of(@today(), 7) <= @minute() < minute_of(@today(), 21)
 }
 
+spec fn Game.is_keeping_the_feast_waiting(self) -> Bool {
+  @minute() == feast_minute() and @uncut is not none and @on_board is none
+}
+
 // A loaf that's cut as the feast begins can still be given.
 spec fn Game.has_ended(self) -> Bool {
   is_any_order_left = any order in @orders.all { order.stars is none and @shore.now <= order.due }
-  @on_board is none and (@minute() == feast_minute() or not is_any_order_left)
+  @on_board is none
+    and if @minute() == feast_minute() { @uncut is none } else { not is_any_order_left }
 }
 
 spec fn Game.has_a_pot_to_bury(self) -> Bool {
@@ -68,6 +73,7 @@ spec fn Game.has_a_pot_to_bury(self) -> Bool {
 
 spec fn Game.allows(self, action: Action) -> Bool {
   if @has_ended() or @minute() + @minutes_for(action) > feast_minute() { return false }
+  if @is_keeping_the_feast_waiting() { return action is :cut }
   can_work = @on_board is none and @is_daytime()
   is_outdoors = @place != @shore.land.hut
   can_break_ground = is_outdoors and not @is_flooded(@place)

@@ -140,7 +140,7 @@ fn shore_page(edit app: App) {
 
 fn board_page(edit app: App, pot: Pot) {
   board.show(pot)
-  ui.label(app.message, style: paint.warning)
+  ui.text(app.message, style: paint.warning)
   ui.spacer()
   loaf = Loaf.of(pot.temperatures())
   var chosen: Size? = none

@@ -609,3 +609,47 @@ test "she can cut one pot while she carries another, and then use its hole" {
   expect_parts(player.press("d"), ["R12: golden, crusty", "8h35", "Baking: 355 "])
   expect_parts(player.press("xbs"), ["Mon 17:40", "2 full, 1 empty", "▲ R12 down 8h00"])
 }
+
+const to_saturday: Text = "zy".repeat(5)
+
+test "a pot that she's carrying as the feast begins is cut, and can be given" {
+  var player = Player.new()
+  screen = player.press("{to_saturday}{to_the_oven}b" + "w".repeat(10) + "uw")
+  expect player.app.game.now() == clock.last_turn
+  expect_parts(screen, [
+    "R12: golden", "9h20", "Baking: 329 ", "The feast begins", "give it to Ingi",
+  ])
+  expect player.press("2").contains("THE FEAST   2 of 30 stars")
+}
+
+test "at the feast, the loaf on the board goes before the one that she's carrying" {
+  var player = Player.new()
+  first = player.press("{to_saturday}lkkkkkkbjlb" + "w".repeat(9) + "uhkpppd")
+  expect_parts(first, ["Sat 18:00", "Q11: raw", "Baking: 99 "])
+  expect_parts(player.press("x"), ["R12: golden", "8h55", "Baking: 308 ", "give it to Ingi"])
+  expect player.press("2").contains("THE FEAST   2 of 30 stars")
+}
+
+test "both of the feast's loaves can be given, each by a key of its own" {
+  var player = Player.new()
+  first = player.press("{to_saturday}{to_the_oven}blb" + "w".repeat(8) + "pppuhwpppppd")
+  expect first.contains("THE LOAF FROM R12")
+  expect_parts(player.press("2"), ["THE LOAF FROM S12", "★★☆ Ingi"])
+  expect player.press("1").contains("THE FEAST")
+  expect player.app.game.orders.all.count(order => order.stars is not none) == 2
+}
+
+test "whatever takes her to 18:00 on Saturday, the board opens, and all of it fits" {
+  keys = each("uzy", "uppppp", "pppppu", "uppppd", "uppppkk")
+  screen = screen_after("{to_saturday}{to_the_oven}b" + "w".repeat(10) + keys)
+  expect_parts(screen, ["THE LOAF FROM R12", "give it to Ingi", "x  eat it"])
+  expect not screen.contains("…") and not screen.contains("d fills it")
+}
+
+test "if the last order is filled early the week ends at once, but at 18:00 her pot is still cut" {
+  var player = Player.new()
+  _ = player.press("{to_saturday}{to_the_oven}blblbu" + "w".repeat(9) + "hd1h")
+  (delay, heading) = each(("", "THE FEAST"), ("ppp", "THE LOAF FROM T12"))
+  expect player.press("{delay}d1").contains(heading)
+  expect player.app.game.orders.are_settled(player.app.game.now())
+}
