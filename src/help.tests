@@ -77,7 +77,7 @@ test "the table gives the hours for each reading, and says that they allow for t
   expect cells_after("golden") == ["19-26", "12-15", "8-11", "7-8"]
   expect cells_after("brown") == ["30-39", "18-23", "13-17", "10-13"]
   expect cells_after("dark") == ["43-59", "26-35", "19-25", "15-19"]
-  expect page().contains("These hours allow for the digging.")
+  expect page().contains("These hours allow for the digging. They're for a pot buried once.")
 }
 
 fn recipe_on_the_page(crumb: Crumb, column: Int) -> Recipe {
@@ -157,7 +157,7 @@ test "on any steady ground, every whole hour in the table gives the crumb that i
   }
 }
 
-// See the open questions in NOTES.md.
+// The owner knows of this, and has chosen to keep the 43.
 test "at 74.95°, 43 hours fall just short of dark, but only over a fierce spring in endless frost" {
   var misses = 0
   for ground in steady_grounds(74_950) {
@@ -169,4 +169,12 @@ test "at 74.95°, 43 hours fall just short of dark, but only over a fierce sprin
   }
 
   expect misses == 5
+}
+
+test "from a reading of 105°, a crust can take the 8 hours that the help says, and never more" {
+  expect page().contains("a crust can take 8 hours from a reading of 105°")
+  reading: Heat = 105 * degree + each(-50, 0, 49)
+  grounds = steady_grounds(reading)
+  expect grounds.any(ground => Loaf.of(felt_in(ground, reading, hours: 7)).crust == :soft)
+  expect grounds.all(ground => Loaf.of(felt_in(ground, reading, hours: 8)).crust == :crusty)
 }

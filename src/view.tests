@@ -1,6 +1,8 @@
 // A Session runs the view with no terminal.
 
 const up = "\x1b[A"
+const right_arrow = "\x1b[C"
+const left_arrow = "\x1b[D"
 
 type Player { app: App, session: ui.Session }
 
@@ -340,6 +342,19 @@ test "the whole help is on a screen of 80 by 24, and gives the hour that a pot i
   screen = screen_after("?")
   expect screen.words().list() == whole.words().list()
   expect screen.contains("A pot must be out of the ground by 18:00")
+}
+
+test "the help's second page explains moving a pot, and all of it fits" {
+  var roomy = Player.new((120, 40))
+  screen = screen_after("?" + each(right_arrow, "l"))
+  expect screen.words().list() == roomy.press("?l").words().list()
+  expect_parts(screen, ["u Lift", "b Bury", "c Cut", "sticky", "two hours", "feast", "add up"])
+}
+
+test "the help turns back to its first page, and Space leaves either page at once" {
+  expect screen_after("?").contains("→ moving a pot, with u and c")
+  expect screen_after("?l" + each(left_arrow, "h", " ?")) == screen_after("?")
+  expect screen_after(each("? ", "?l ", "?luc?")) == screen_after("")
 }
 
 // From the hut on Monday: she buries a pot at R12 on Tuesday, and waits there until 17:00.
