@@ -264,8 +264,10 @@ pub fn Game.act(edit self, action: Action) -> Outcome {
   // Whenever she buries a pot she can go on to mark it, unless the week is over.
   claim if succeeds and action is :bury { @allows(:mark) or @has_ended() }
 
-  // Likewise, she can always fill a pit that she has just opened.
-  claim if succeeds and result == :opened_pit { @allows(:dig) or @has_ended() }
+  // Likewise, she can always fill a pit that she has just opened, unless the feast has begun.
+  claim if succeeds and result == :opened_pit {
+    @allows(:dig) or @has_ended() or @is_keeping_the_feast_waiting()
+  }
 
   // A loaf that she gives fills the order that she named.
   claim if succeeds and action is :give(index) {

@@ -18,7 +18,21 @@ pub fn Pot.first_buried_at(self) -> Turn { @earlier.first()?.buried_at else @lat
 
 // Returns the heat of every turn that it has spent in the ground, end to end.
 pub fn Pot.temperatures(self) -> List<Heat> {
+  claim result == end_to_end(@earlier) + @latest.temperatures
+
   @earlier.flat_map(burial => burial.temperatures) + @latest.temperatures
+}
+
+spec fn end_to_end(burials: [Burial]) -> [Heat] {
+  last = burials.last() else return []
+  end_to_end(burials[..burials.size - 1]) + last.temperatures
+}
+
+// Each burial ends before the next begins, so together they're no longer than the week so far.
+pub spec fn Pot.counts_no_turn_twice(self) -> Bool {
+  (every index in 1..@earlier.size { @earlier[index - 1].until() <= @earlier[index].buried_at })
+    and (if @earlier.last() is some(previous) { previous.until() <= @latest.buried_at })
+    and end_to_end(@earlier).size <= @latest.buried_at
 }
 
 pub fn Pot.turns_buried(self) -> Int { @temperatures().size }

@@ -34,7 +34,7 @@ pub type Shore {
   // No pit counts twice.
   claim @pits.all_distinct(pit => pit)
 
-  // Every pot has felt every turn since it was buried, just as its ground did.
+  // Every pot has felt every turn of each of its burials, just as that ground did.
   claim every pot in @pots {
     has_felt_the_ground(pot, @past) and pot.latest.until() == @now
   }
@@ -62,7 +62,10 @@ pub spec fn had_heat(past: [List<Heat>], turn: Int, place: Int, found: Int) -> B
 }
 
 pub spec fn has_felt_the_ground(pot: Pot, past: [List<Heat>]) -> Bool {
-  is_true_record(pot.latest, past) and every burial in pot.earlier { is_true_record(burial, past) }
+  pot.counts_no_turn_twice()
+    and pot.latest.until() < first_turn + past.size
+    and is_true_record(pot.latest, past)
+    and every burial in pot.earlier { is_true_record(burial, past) }
 }
 
 spec fn is_true_record(burial: Burial, past: [List<Heat>]) -> Bool {
@@ -243,6 +246,11 @@ pub fn Shore.fill_pit(edit self, place: Place) { @pits.retain(pit => pit != plac
 pub fn Shore.has_pot(self, place: Place) -> Bool { @pots.any(pot => pot.latest.place == place) }
 
 pub fn Shore.bury(edit self, place: Place, take earlier: List<Burial> = []) {
+  proved require has_felt_the_ground(
+    Pot { earlier, latest: Burial { place, buried_at: @now } },
+    @past,
+  )
+
   @pots.push(Pot { earlier, latest: Burial { place, buried_at: @now } })
 }
 
