@@ -314,6 +314,21 @@ pub fn Game.act(edit self, action: Action) -> Outcome {
   }
 }
 
+// This is here only for its claims. They follow from `act`'s, whose own proof has no room for more.
+pub fn no_action_loses_a_loaf(edit game: Game, action: Action) {
+  claim every pot in old game.shore.pots { game.still_has(pot) }
+  claim if old game.uncut is some(pot) { game.still_has(pot) }
+
+  // Nor is one doubled. A loaf comes only from fresh dough, and goes only when it's used.
+  claim game.loaf_count() - (old game).loaf_count() == match action {
+    :bury => old game.full_pots - game.full_pots
+    :give(_) | :keep if succeeds => -1
+    else => 0
+  }
+
+  _ = game.act(action)
+}
+
 fn Game.needs_daylight(self, action: Action) -> Bool {
   match action {
     :walk(_) | :probe | :bury | :unearth | :wait => true

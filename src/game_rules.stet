@@ -10,6 +10,19 @@ spec fn is_same_pot(a: Pot, b: Pot) -> Bool {
     and a.latest.buried_at == b.latest.buried_at
 }
 
+// Whether this loaf is somewhere, with every burial that it has had.
+spec fn Game.still_has(self, pot: Pot) -> Bool {
+  (any later in @shore.pots {
+    is_same_pot(pot, later) or later.earlier == pot.earlier + [pot.latest]
+  })
+    or (@uncut is some(carried) and is_same_pot(pot, carried))
+    or (@on_board is some(cut) and is_same_pot(pot, cut))
+}
+
+spec fn Game.loaf_count(self) -> Int {
+  @shore.pots.size + (if @uncut is none { 0 } else { 1 }) + (if @on_board is none { 0 } else { 1 })
+}
+
 // Counted from the midnight before Monday.
 spec fn Game.minute(self) -> Int { 5 * @shore.now }
 

@@ -41,3 +41,11 @@ pub fn Pot.turns_out(self, now: Turn) -> Int { now - @latest.until() }
 
 // A loaf that has set can't be buried again.
 pub fn Pot.has_set(self, now: Turn) -> Bool { @turns_out(now) > most_turns_out }
+
+// However long a pot was out, it starts in its next hole with just the record that it had.
+pub proof fn time_out_counts_for_nothing(lifted: Pot, buried: Pot) {
+  require buried.earlier == lifted.earlier + [lifted.latest], buried.latest.temperatures.is_empty()
+
+  claim buried.temperatures() == lifted.temperatures()
+  claim buried.first_buried_at() == lifted.first_buried_at()
+}
