@@ -33,8 +33,8 @@
 - A week lasts one sitting, and Ctrl-C ends it at once.
 - The game ends at 18:00 on Saturday, or as soon as every order has been filled or has lapsed. A job
   that would run past the feast is refused, and a loaf that's cut just as it begins can be given.
-- An order can still be filled at 18:00 exactly, but the pot must be out of the ground by then. A loaf
-  is given, or not, as soon as it's cut.
+- An order can still be filled at 18:00 exactly, but the pot must be out of the ground and cut by
+  then. A loaf is given, or not, as soon as it's cut.
 - A loaf earns three stars, less one for each shade that it's off, for a missing touch and for being
   soggy, but at least one. Nobody takes one that's raw, gummy, burnt or a brick.
 - A pot is at the temperature of its ground, from the turn after it's covered until it's out. So it

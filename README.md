@@ -6,7 +6,8 @@ spade, a thermometer, four pots, and ten orders to fill before Saturday's feast.
 Melted snow, moss and steam hint at the hot channels under the shore. Some springs pulse, and some
 die or wake. Rain cools everything, and then the lake comes up over the beach, where the ground is
 hottest. Probe, read the forecast, bury a pot and mark it with a stone. When you dig it up you cut
-the loaf, and see a chart of the night that it had.
+the loaf, and see a chart of the night that it had. Or lift it uncut, try it with a straw, and finish
+it in better ground.
 
     stet build
     tmp/main             # a new shore
@@ -18,9 +19,10 @@ It needs a terminal of 80 by 24, and looks best in color. A week isn't saved.
 |-|-|-|-|
 | arrows, `hjkl` | walk | `w` | wait for the next hour |
 | `p` | probe the ground | `z` | go home and sleep |
-| `b` | bury a pot | `n` | read the notebook, and `w` there to write in it |
+| `b` | bury a pot, the uncut one if you have it | `n` | read the notebook, and `w` there to write in it |
 | `s` | set a stone, or tip it over | `t` | show or hide readings on the map |
-| `d` | dig up a pot, or open or fill a pit | `?`, `q` | recipes and help, quit |
+| `d` | dig up a pot, or open or fill a pit | `?` | recipes and help, and `→` there for its second page |
+| `u`, `c` | lift a pot uncut, and cut it | `q` | quit |
 
 For a first loaf on shore 1, press Space, walk to R12 and probe. Wait until 18:00, then bury, mark
 and sleep. Go back in the morning and dig.
@@ -30,8 +32,13 @@ These hold on every shore, for every action. The proofs start once a key has bec
 they stop before anything is put on the screen.
 
 **Loaves and orders**
-- A pot records the real heat of its own ground for every turn from its burial until it's lifted,
+- A pot records the real heat of its own ground for every turn from each burial until it's lifted,
   and an order's stars are worked out from that record and the customer's wish alone.
+- A moved pot keeps all its burials, end to end. No turn counts twice, and time out of the ground
+  counts for nothing.
+- No loaf is lost, doubled or swapped. The one that you lift is the one from that hole, and the one
+  that you then bury or cut is the one that you carried.
+- The straw is wet just for a raw loaf, sticky just for a gummy one, and otherwise clean.
 - Crumb, crust, sweetness and sogginess follow from the whole record, by the recipes' exact limits.
   Ground that never passed 60° leaves a loaf raw, ground that never passed 100° doesn't scorch it,
   and a loaf that never fell below 45° isn't soggy.
@@ -43,8 +50,8 @@ they stop before anything is put on the screen.
 **Readings**
 - A probe notes the heat under your feet. Every reading in the notebook is the heat that its place
   had at the turn that it gives.
-- The notebook gets one true line for each probe, burial, loaf and remark, and no line is ever
-  changed or removed.
+- The notebook gets one true line for each probe, burial, straw, loaf and remark, and no line is
+  ever changed or removed.
 - The text for the line under the map ends with the place's latest reading, and the time that it was
   taken. How a time or a temperature is spelled is only tested.
 
@@ -58,27 +65,30 @@ they stop before anything is put on the screen.
   leaves it warmer on that turn, or more than 0.004° warmer on a later one.
 - Springs pulse, fade and wake on time. One that fades or wakes does so gradually, and never turns
   back.
-- A pit opens or closes only where you dig or bury. No other action affects the heat, except by
-  letting time pass.
+- A pit opens or closes only where you dig, lift or bury. No other action affects the heat, except
+  by letting time pass.
 - Until the feast, the map's mark for an open pit is `\/`, or `▲/` with a stone, unless it's under
   water or under your feet. Putting that mark on the screen is only tested.
 
 **Actions**
 - There are always four pots, one to a hole. A buried one stays put until you dig at its place, and
   that lifts it, even under water. A stone stays until you tip it or lift its pot.
+- An uncut pot can be buried again, with no dough, until it has been out for more than two hours.
 - You can mark a pot that you've just buried, and fill a pit that you've just opened, even after
-  dark, unless the week is over.
+  dark, unless the feast has begun or the week is over.
 - Each action takes exactly its time, and floodwater doubles a step or a lift. Only a step or sleep
   moves you.
 - An action is refused just when the rules in src/game_rules.stet forbid it, and then nothing
   changes. Which reason you're given is only tested. Carrying out an action can't panic.
 - The week ends just at the feast, or when no order is left, and never with a loaf on the board.
+  A pot that you're carrying at 18:00 on Saturday is cut first, once the board is clear.
 
 ## What's only tested
 - The keys, including which customer each number on the cutting board stands for.
-- The screens: the readings on the map, the notebook's page, the forecast, the cutting board and
-  the feast. Most colors, and the picture of the loaf, aren't checked.
-- The hints, the thermometer's advice, the help's figures and the total of stars.
+- The screens: the readings on the map, the notebook's page, the forecast, the list of pots, the
+  cutting board and the feast. Most colors, and the picture of the loaf, aren't checked.
+- The hints, the news that a loaf has set, the thermometer's advice, the help's figures and the total
+  of stars.
 - That the help's table of hours gives the crumbs that it names, digging included. Every hour of it is
   baked on a model of steady ground, under many springs and skies.
 - The making of shores, weather and orders, the first morning's heat, and the snow, moss and steam.
@@ -92,6 +102,7 @@ In making a shore and in the interface, the ranges and indexes that the compiler
 checked as the game runs.
 
 ## The code
-In src/, `game` has her actions, over `shore`, `heat`, `loaf`, `orders` and `notebook`. `land`,
-`springs` and `weather` make a shore from a seed. `app` and `view` are the interface, which draws
-with `map`, `sidebar`, `board`, `help` and `feast`. `game_rules` has the terms for `game`'s claims.
+In src/, `game` has her actions, over `shore`, `heat`, `pot`, `loaf`, `orders` and `notebook`.
+`land`, `springs` and `weather` make a shore from a seed. `app` and `view` are the interface, which
+draws with `map`, `sidebar`, `board`, `help` and `feast`. `game_rules` has the terms for `game`'s
+claims.
