@@ -68,12 +68,22 @@ fn next_action(game: Game, edit rng: random.Rng) -> Action {
   if rng.below(3) == 0 { rarer[rng.below(rarer.size)] } else { jobs[rng.below(jobs.size)] }
 }
 
-test "in a week of shuffling pots, each loaf has just the heat of its own holes" (seed: u32) {
-  set_time_limit(120s)
+// Chance alone doesn't always move a pot twice.
+const opening: List<Action> = [
+  :walk(:north),
+  :bury,
+  :unearth,
+  :walk(:north),
+  :bury,
+  :unearth,
+  :bury,
+]
+
+fn play_beside_the_model(seed: u32) {
   var game = Game.new(seed), rng = random.new(seed), most_burials = 0
-  var model = Model { shore: game.shore }
+  var model = Model { shore: game.shore }, planned = opening.reversed()
   while not game.is_over() {
-    action = next_action(game, edit rng)
+    action = planned.pop() else next_action(game, edit rng)
     _ = game.act(action) catch _ { continue }
     model.follow(action, game)
     loaves = loaves_in(game)
@@ -83,3 +93,10 @@ test "in a week of shuffling pots, each loaf has just the heat of its own holes"
 
   expect game.now() == clock.last_turn and game.uncut is none and most_burials >= 3
 }
+
+test "in a week of shuffling pots, each loaf has just the heat of its own holes" (seed: u32) {
+  set_time_limit(120s)
+  play_beside_the_model(seed)
+}
+
+test "that goes for a week when chance moves few of them" { play_beside_the_model(1_130_396_979) }
