@@ -1,9 +1,9 @@
 # Notes
 
 ## Open questions
-- If the last order is filled or lapses before 18:00 on Saturday, the week ends at once, as it always
-  has. A pot that she's carrying then stays uncut, like those in the ground, since nobody is left to
-  take its loaf. Should it be cut even so, for her to see?
+- Should a run of readings go on overnight? Sleep isn't noted, so by the ticket it would. But a later
+  reading gives no day, so Tuesday's would pass for Monday's, against rule 2, and naming the days could
+  take 88 columns, against rule 11. For now, each day's first reading starts a new line.
 
 ## Rules that must always hold
 1. My loaf is judged by the heat that its pot was really in, on every turn that it was buried, and
@@ -24,6 +24,8 @@
    - The lake: 15% under water. Above it, 0.01% for each millimeter short of 120 above the water.
    - Rain: 0.44%, and 1.1% in a downpour.
    - A pit: 3% for its own ground, and 0.45% for each of the eight places around it.
+10. Readings from two places never share a line of my notebook.
+11. A line of readings always fits 80 columns.
 
 ## Other rules that a player would notice
 - A turn is five minutes, and time passes only when she acts. Stones, cutting and writing take no time.
@@ -41,6 +43,10 @@
   feels the cooling of the digging that lifts it. Water harms it only by cooling it.
 - A reading is taken at the end of the ten minutes that a probe takes, and is shown to a tenth of a
   degree. The map shows the latest one in whole degrees, faded after six hours.
+- Readings from one place on one day share a line of the notebook, four at most, if nothing else was
+  noted between them. The first is written in full, and each later one as in `, 14:10 99.4°`. What isn't
+  noted doesn't end the run, such as waiting, a stone, a pit, or walking away and back.
+- The notebook opens at its end and scrolls by the lines shown, at the feast as during the week.
 - The air is part of the weather, so a mild day can thaw frozen ground even while it rains.
 - The forecast is always right, and it never rains on Monday.
 - The map never shows a pot, but each burial goes into the notebook by itself, with its place.
@@ -59,4 +65,4 @@
 - A loaf's time is its whole time in the ground. The board names its last hole, and its chart leaves
   out the time between holes.
 - A pot that she's carrying at 18:00 on Saturday is cut then, after any loaf on the board, even if that
-  loaf fills the last order.
+  loaf fills the last order. If the week ends before then, it stays uncut.
