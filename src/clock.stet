@@ -21,11 +21,14 @@ pub fn hour_of(turn: Turn) -> Int { turn % turns_per_day / turns_per_hour }
 
 pub fn day_name(turn: Turn) -> Str { day_names[day_of(turn)] }
 
-// As in "Tue 14:05".
-pub fn stamp(turn: Turn) -> Text {
+// As in "14:05".
+pub fn time_of_day(turn: Turn) -> Text {
   minute = turn % turns_per_hour * minutes_per_turn
-  "{day_name(turn)} {hour_of(turn).zero_pad(2)}:{minute.zero_pad(2)}"
+  "{hour_of(turn).zero_pad(2)}:{minute.zero_pad(2)}"
 }
+
+// As in "Tue 14:05".
+pub fn stamp(turn: Turn) -> Text { "{day_name(turn)} {time_of_day(turn)}" }
 
 // As in "3h05".
 pub fn span(turns: Int) -> Text {

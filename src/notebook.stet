@@ -1,8 +1,10 @@
-// Her notebook. A line can be added, but never changed or torn out.
+// Her notebook. An entry can be added, but never changed or torn out.
 import ./clock { Turn }
 import ./grid { Place }
 import ./heat { Heat }
 import ./loaf { Loaf, Straw }
+
+const readings_per_line = 4
 
 pub type Note =
   | reading(Heat)
@@ -13,6 +15,9 @@ pub type Note =
   | remark(Text)
 
 pub data Entry { turn: Turn, place: Place, note: Note }
+
+// A line of the page. If `first` is a reading, `later` has those that are written beside it.
+pub type Line { pub readonly first: Entry, later: List<(Turn, Heat)> = [] }
 
 pub type Notebook { pub readonly entries: List<Entry> = [] }
 
@@ -32,6 +37,33 @@ pub fn Notebook.readings_at(self, place: Place) -> List<(Turn, Heat)> {
 pub spec fn Notebook.latest_reading(self, place: Place) -> (Turn, Heat)? {
   entry = try @entries.last_where(each => each.place == place and each.note is :reading(_))
   if entry.note is :reading(found) { (entry.turn, found) } else { none }
+}
+
+pub fn Notebook.lines(self) -> List<Line> {
+  var lines = List<Line>()
+  for entry in @entries {
+    if entry.note is :reading(found) and lines.last() is some(line) and line.can_take(entry) {
+      lines[lines.size - 1].later.push((entry.turn, found))
+    } else {
+      lines.push(Line { first: entry })
+    }
+  }
+
+  lines
+}
+
+// A line names its place and its day just once, so they have to be true of every reading on it.
+fn Line.can_take(self, reading: Entry) -> Bool {
+  @first.note is :reading(_)
+    and 1 + @later.size < readings_per_line
+    and reading.place == @first.place
+    and clock.day_of(reading.turn) == clock.day_of(@first.turn)
+}
+
+pub fn Line.text(self) -> Text {
+  var text = @first.line()
+  for (turn, found) in @later { text.add(", {clock.time_of_day(turn)} {heat.text(found)}") }
+  text
 }
 
 pub fn Entry.line(self) -> Text {

@@ -177,12 +177,12 @@ fn feast_page(edit app: App) {
 }
 
 fn notebook_page(edit app: App) {
-  entries = app.game.notebook.entries
+  lines = app.game.notebook.lines()
   ui.label("NOTEBOOK   {clock.stamp(app.game.now())}", style: paint.heading)
-  if entries.is_empty() { ui.label("Its pages are still blank.", style: paint.faint) }
-  ui.scroll_list("entries", entries.size, follows_end: true, index => {
-    entry = entries[index]
-    ui.text(entry.line(), style: Style { bold: entry.note is not :reading(_) })
+  if lines.is_empty() { ui.label("Its pages are still blank.", style: paint.faint) }
+  ui.scroll_list("lines", lines.size, follows_end: true, index => {
+    line = lines[index]
+    ui.text(line.text(), style: Style { bold: line.first.note is not :reading(_) })
   })
 
   if app.page == :writing {

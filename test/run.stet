@@ -43,7 +43,12 @@ fn play_a_week<E>(play: fn(net.Conn, edit tui.Pane) fails E) {
   play(terminal, edit screen)
   wait_for(terminal, edit screen, "THE FEAST")
   terminal.add("n".bytes)
-  wait_for(terminal, edit screen, "Sat 18:00  ")
+  wait_for(terminal, edit screen, "n close")
+  last_note = copy screen.frame(0).text().lines()[22]
+  if not (last_note.starts_with("Sat ") and last_note.contains(" 18:00 ")) {
+    panic("the notebook didn't open at its end, but at {last_note}")
+  }
+
   terminal.add("nq".bytes)
 
   // Read to the end, since it can't end while the terminal's buffer is full.
