@@ -23,6 +23,8 @@ pub fn day_name(turn: Turn) -> Str { day_names[day_of(turn)] }
 
 // As in "14:05".
 pub fn time_of_day(turn: Turn) -> Text {
+  claim result.size == 5
+
   minute = turn % turns_per_hour * minutes_per_turn
   "{hour_of(turn).zero_pad(2)}:{minute.zero_pad(2)}"
 }

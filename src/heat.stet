@@ -87,6 +87,8 @@ pub proof fn springs_never_cool(heat: Heat, weak: Causes, strong: Causes) {
 
 // As in "93.4°", to the nearest tenth of a degree.
 pub fn text(heat: Heat) -> Text {
+  claim result.size <= 7
+
   tenths = (heat.abs() + 50) / 100
   sign = if heat < 0 and tenths > 0 { "-" } else { "" }
   "{sign}{tenths / 10}.{tenths % 10}°"

@@ -18,6 +18,10 @@ pub data Entry { turn: Turn, place: Place, note: Note }
 
 // A line of the page. If `first` is a reading, `later` has those that are written beside it.
 pub type Line { pub readonly first: Entry, later: List<(Turn, Heat)> = [] }
+  // Only readings share a line, four at most, and all were taken on the day that it names.
+  claim @later.is_empty() or @first.note is :reading(_)
+  claim @later.size <= 3
+  claim every (turn, _) in @later { clock.day_of(turn) == clock.day_of(@first.turn) }
 
 pub type Notebook { pub readonly entries: List<Entry> = [] }
 
@@ -40,8 +44,17 @@ pub spec fn Notebook.latest_reading(self, place: Place) -> (Turn, Heat)? {
 }
 
 pub fn Notebook.lines(self) -> List<Line> {
+  // Reading the lines back gives just what was noted, so none has a reading from another place.
+  claim result.flat_map(line => line.entries()) == @entries
+
+  // A run is broken only by a full line or a new day.
+  claim every i in 1..result.size { belong_apart(result[i - 1], result[i].first) }
+
   var lines = List<Line>()
-  for entry in @entries {
+  for at, entry in @entries {
+    invariant lines.flat_map(line => line.entries()) == @entries[..at]
+    invariant every i in 1..lines.size { belong_apart(lines[i - 1], lines[i].first) }
+
     if entry.note is :reading(found) and lines.last() is some(line) and line.can_take(entry) {
       lines[lines.size - 1].later.push((entry.turn, found))
     } else {
@@ -50,6 +63,20 @@ pub fn Notebook.lines(self) -> List<Line> {
   }
 
   lines
+}
+
+// What she takes a line to say: all of its readings are from the one place that it names.
+spec fn Line.entries(self) -> List<Entry> {
+  [@first]
+    + @later.map(((turn, found)) => Entry { turn, place: @first.place, note: :reading(found) })
+}
+
+spec fn belong_apart(line: Line, next: Entry) -> Bool {
+  line.first.note is not :reading(_)
+    or next.note is not :reading(_)
+    or line.first.place != next.place
+    or line.entries().size == 4
+    or clock.day_of(line.first.turn) != clock.day_of(next.turn)
 }
 
 // A line names its place and its day just once, so they have to be true of every reading on it.
@@ -61,12 +88,28 @@ fn Line.can_take(self, reading: Entry) -> Bool {
 }
 
 pub fn Line.text(self) -> Text {
+  // Each reading is written with its own time.
+  claim result.starts_with(@first.line())
+  claim every (turn, found) in @later {
+    result.contains(", {clock.time_of_day(turn)} {heat.text(found)}")
+  }
+
+  // A line of readings fits the screen, since it has no more columns than bytes.
+  claim if @first.note is :reading(_) { result.size <= 80 }
+
   var text = @first.line()
-  for (turn, found) in @later { text.add(", {clock.time_of_day(turn)} {heat.text(found)}") }
+  for at, (turn, found) in @later {
+    invariant if @first.note is :reading(_) { text.size <= 35 + 15 * at }
+
+    text.add(", {clock.time_of_day(turn)} {heat.text(found)}")
+  }
+
   text
 }
 
 pub fn Entry.line(self) -> Text {
+  claim if @note is :reading(_) { result.size <= 35 }
+
   what = match @note {
     :reading(found) => "thermometer {heat.text(found)}"
     :buried => "buried a pot"
