@@ -735,5 +735,6 @@ test "if the last order is filled early the week ends at once, but at 18:00 her 
   _ = player.press("{to_saturday}{to_the_oven}blblbu" + "w".repeat(9) + "hd1h")
   (delay, heading) = each(("", "THE FEAST"), ("ppp", "THE LOAF FROM T12"))
   expect player.press("{delay}d1").contains(heading)
+  expect (player.app.game.uncut is not none) == (heading == "THE FEAST")
   expect player.app.game.orders.are_settled(player.app.game.now())
 }
