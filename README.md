@@ -27,6 +27,11 @@ It needs a terminal of 80 by 24, and looks best in color. A week isn't saved.
 For a first loaf on shore 1, press Space, walk to R12 and probe. Wait until 18:00, then bury, mark
 and sleep. Go back in the morning and dig.
 
+To see whether a spring pulses, stand on it and probe every hour. The notebook puts a day's run of
+readings from one place side by side, four to a line:
+
+    Mon 13:10  K6   thermometer 90.4°, 14:10 99.4°, 15:10 103.8°, 16:10 105.8°
+
 ## What's proved
 These hold on every shore, for every action. The proofs start once a key has become an action, and
 they stop before anything is put on the screen.
@@ -50,8 +55,12 @@ they stop before anything is put on the screen.
 **Readings**
 - A probe notes the heat under your feet. Every reading in the notebook is the heat that its place
   had at the turn that it gives.
-- The notebook gets one true line for each probe, burial, straw, loaf and remark, and no line is
-  ever changed or removed.
+- The notebook gets one true entry for each probe, burial, straw, loaf and remark, and no entry is
+  ever changed or removed. Its lines hold each entry once, in order.
+- Only readings share a line, four at most, and never ones from two places or two days. A run of
+  readings from one place is broken only by another entry, a full line or a new day.
+- The text for a line of readings gives each later one with its own time, and fits 80 columns. The
+  wording of the first is only tested.
 - The text for the line under the map ends with the place's latest reading, and the time that it was
   taken. How a time or a temperature is spelled is only tested.
 
