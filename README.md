@@ -34,7 +34,8 @@ readings from one place side by side, four to a line:
 
 ## What's proved
 These hold on every shore, for every action. The proofs start once a key has become an action, and
-they stop before anything is put on the screen.
+they stop before anything is put on the screen. They count time in turns of five minutes. Turning a
+turn, a heat and a place into the `Mon 13:10`, `90.4°` and `K6` that you read is only tested.
 
 **Loaves and orders**
 - A pot records the real heat of its own ground for every turn from each burial until it's lifted,
@@ -43,14 +44,14 @@ they stop before anything is put on the screen.
   counts for nothing.
 - No loaf is lost, doubled or swapped. The one that you lift is the one from that hole, and the one
   that you then bury or cut is the one that you carried.
-- The straw is wet just for a raw loaf, sticky just for a gummy one, and otherwise clean.
+- The straw comes out wet from a raw loaf, sticky from a gummy one, and clean from any other.
 - Crumb, crust, sweetness and sogginess follow from the whole record, by the recipes' exact limits.
   Ground that never passed 60° leaves a loaf raw, ground that never passed 100° doesn't scorch it,
   and a loaf that never fell below 45° isn't soggy.
 - An order is filled at most once, on time, and with bread that can be eaten. A loaf fills one order
-  at most, and earns three stars just when it's what was asked for and isn't burnt or soggy.
-- A loaf that's given earns two stars if it has just one fault: it's a shade off, it's soggy, or it
-  isn't sweet or crusty as asked. With more, it earns one.
+  at most.
+- A loaf that's given earns three stars, less one for each fault, but at least one. The faults are each
+  shade that it's off, being soggy, and not being sweet or crusty as asked.
 
 **Readings**
 - A probe notes the heat under your feet. Every reading in the notebook is the heat that its place
@@ -59,25 +60,24 @@ they stop before anything is put on the screen.
   ever changed or removed. Its lines hold each entry once, in order.
 - Only readings share a line, four at most, and never ones from two places or two days. A run of
   readings from one place is broken only by another entry, a full line or a new day.
-- The text for a line of readings gives each later one with its own time, and fits 80 columns. The
-  wording of the first is only tested.
-- The text for the line under the map ends with the place's latest reading, and the time that it was
-  taken. How a time or a temperature is spelled is only tested.
+- A line of readings fits 80 columns, and each one after the first is written with its own time.
+  It's only tested that the line opens with the right day, time, place and first reading, and that
+  the rest are written in order.
+- The line under the map ends with your latest reading there, and the time that you took it.
 
 **Heat**
-- Heat changes only as a turn passes, by one rule. Its causes are the place's own spring and the air,
-  both as they are on that turn, and the rain, the lake and open pits. They account for the whole
-  change, to within 0.004° of rounding.
-- Rain, the lake and pits act just in the rain, near the water, and at or beside a pit, and each
-  cools at exactly the rate that NOTES.md gives.
-- Only a spring can warm ground above the air. Under the same air, more rain, lake or digging never
-  leaves it warmer on that turn, or more than 0.004° warmer on a later one.
-- Springs pulse, fade and wake on time. One that fades or wakes does so gradually, and never turns
-  back.
+- The ground's heat changes only as a turn passes, and only through its own spring, the air, the rain,
+  the lake and open pits. They account for each turn's whole change, to within 0.004° of rounding.
+- Rain cools only while it falls, the lake only ground that's under it or less than 12 cm above it,
+  and a pit only its own place and the eight around it. Each does so at the rate that NOTES.md gives.
+- Only a spring can make ground warmer than the air. If the air is the same, more rain, lake or digging
+  never leaves it warmer on that turn, or more than 0.004° warmer on a later one.
+- Each spring keeps to its own timetable, whether it's steady, pulses, fades or wakes. One that fades
+  or wakes does so gradually, and never turns back.
 - A pit opens or closes only where you dig, lift or bury. No other action affects the heat, except
   by letting time pass.
 - Until the feast, the map's mark for an open pit is `\/`, or `▲/` with a stone, unless it's under
-  water or under your feet. Putting that mark on the screen is only tested.
+  water or under your feet.
 
 **Actions**
 - There are always four pots, one to a hole. A buried one stays put until you dig at its place, and
@@ -87,9 +87,10 @@ they stop before anything is put on the screen.
   dark, unless the feast has begun or the week is over.
 - Each action takes exactly its time, and floodwater doubles a step or a lift. Only a step or sleep
   moves you.
-- An action is refused just when the rules in src/game_rules.stet forbid it, and then nothing
-  changes. Which reason you're given is only tested. Carrying out an action can't panic.
-- The week ends just at the feast, or when no order is left, and never with a loaf on the board.
+- An action is refused if a rule forbids it, such as probing after dark, and never otherwise. Those
+  rules are in src/game_rules.stet. A refused action changes nothing, and an allowed one can't
+  crash. Which reason you're given is only tested.
+- The week ends at the feast, or sooner if no order is left, but never with a loaf on the board.
   A pot that you're carrying at 18:00 on Saturday is cut first, once the board is clear.
 
 ## What's only tested
