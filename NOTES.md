@@ -1,9 +1,7 @@
 # Notes
 
 ## Open questions
-- Should a run of readings go on overnight? Sleep isn't noted, so by the ticket it would. But a later
-  reading gives no day, so Tuesday's would pass for Monday's, against rule 2, and naming the days could
-  take 88 columns, against rule 11. For now, each day's first reading starts a new line.
+None.
 
 ## Rules that must always hold
 1. My loaf is judged by the heat that its pot was really in, on every turn that it was buried, and
@@ -32,7 +30,7 @@
 - She works from 07:00 until 21:00. A job that's begun before dark is finished, and she can still set
   or tip a stone, or fill a pit, where she stands, or cut the pot that she carries. Sleep takes her
   home from anywhere, and on Saturday it lasts until the feast.
-- A week lasts one sitting, and Ctrl-C ends it at once.
+- A week lasts one sitting, and Ctrl-C ends it at once, even while she's writing.
 - The game ends at 18:00 on Saturday, or as soon as every order has been filled or has lapsed. A job
   that would run past the feast is refused, and a loaf that's cut just as it begins can be given.
 - An order can still be filled at 18:00 exactly, but the pot must be out of the ground and cut by
@@ -45,7 +43,8 @@
   degree. The map shows the latest one in whole degrees, faded after six hours.
 - Readings from one place on one day share a line of the notebook, four at most, if nothing else was
   noted between them. The first is written in full, and each later one as in `, 14:10 99.4°`. What isn't
-  noted doesn't end the run, such as waiting, a stone, a pit, or walking away and back.
+  noted doesn't end the run, such as waiting, a stone, a pit, or walking away and back. Each day's first
+  reading starts a new line.
 - The notebook opens at its end and scrolls by the lines shown, at the feast as during the week.
 - The air is part of the weather, so a mild day can thaw frozen ground even while it rains.
 - The forecast is always right, and it never rains on Monday.
