@@ -7,8 +7,8 @@ const left_arrow = "\x1b[D"
 type Player { app: App, session: ui.Session }
 
 // The player has already closed the opening page.
-fn Player.new(size: (Int, Int) = (80, 24)) -> Player {
-  var player = Player { app: App.new(1), session: ui.Session.new(size) }
+fn Player.new(size: (Int, Int) = (80, 24), seed: u32 = 1) -> Player {
+  var player = Player { app: App.new(seed), session: ui.Session.new(size) }
   _ = player.press(" ")
   player
 }
@@ -19,8 +19,8 @@ fn Player.press(edit self, keys: Str) -> Text {
   @session.render((edit provider) => with ui.View = edit provider { show(edit @app) }).text()
 }
 
-fn screen_after(keys: Str) -> Text {
-  var player = Player.new()
+fn screen_after(keys: Str, seed: u32 = 1) -> Text {
+  var player = Player.new(seed: seed)
   player.press(keys)
 }
 
@@ -378,11 +378,15 @@ const bury_at_95: Text = "h".repeat(13) + "kkpb"
 // Returns the cutting board.
 fn bake_at_95(hours: Int) -> Text { screen_after(bury_at_95 + "w".repeat(hours) + "pppd") }
 
-test "the help's shortest time for a reading of 95° gives a golden loaf" {
+// Column 0 of the help's table is for 75°.
+fn shortest_golden_hours(column: Int) -> Int {
   help_page = screen_after("?")
   row = help_page.lines().first_where(line => line.starts_with("golden")) else panic("no such row")
-  hours = row.words().list()[3].cut('-').0.to_int() else panic("it isn't a range")
+  row.words().list()[1 + column].cut('-').0.to_int() else panic("it isn't a range")
+}
 
+test "the help's shortest time for a reading of 95° gives a golden loaf" {
+  hours = shortest_golden_hours(column: 2)
   expect screen_after(bury_at_95).contains("95.0° on Mon 09:25")
   screen = bake_at_95(hours)
   expect screen.contains("{hours}h00 in the ground")
@@ -394,6 +398,55 @@ test "at C15 a loaf is golden after eight hours, and gummy an hour sooner" {
   screen = bake_at_95(hours)
   expect screen.contains("Mon 09:40") and screen.contains("{hours}h00 in the ground")
   expect screen.contains("C15: {crumb}") and screen.contains("Baking: {baking} ")
+}
+
+// From the hut on Monday on shore 8: she's over Monday's pot at K14, at 11:00 on Wednesday.
+const used_hole_at_95 = "hkkkbzyzyhkkkwwww"
+
+// The same on shore 17, at 18:00.
+const used_hole_at_75: Text = "hhhkkkbzyzyhhhkkk" + "w".repeat(11)
+
+// On the hour, she probes, empties the hole and buries fresh dough in it, which she later cuts.
+fn bake_again(hours: Int) -> Text { "pdxbl" + "w".repeat(hours) + "hppd" }
+
+// These return the cutting board.
+fn bake_again_at_95(hours: Int) -> Text {
+  screen_after(used_hole_at_95 + bake_again(hours), seed: 8)
+}
+
+fn bake_again_at_75(hours: Int) -> Text {
+  screen_after("{used_hole_at_75}pdxbzhhhkkkl" + "w".repeat(hours - 13) + "hppd", seed: 17)
+}
+
+test "the help's shortest time at 95° gives a golden loaf in a hole that she has just emptied" {
+  hours = shortest_golden_hours(column: 2)
+  expect_parts(bake_again_at_95(hours), ["{hours}h00 in the ground", "K14: golden"])
+}
+
+test "the help's shortest time at 75° gives a golden loaf in a hole that she has just emptied" {
+  hours = shortest_golden_hours(column: 0)
+  expect_parts(bake_again_at_75(hours), ["{hours}h00 in the ground", "K14: golden"])
+}
+
+test "in a used hole at 95°, a loaf is golden after nine hours, and gummy an hour sooner" {
+  expect screen_after("{used_hole_at_95}p", seed: 8).contains("95.0° on Wed 11:10")
+  (hours, crumb, baking) = each((9, "golden", 268), (8, "gummy", 234))
+  screen = bake_again_at_95(hours)
+  expect_parts(screen, ["Wed 11:35", "{hours}h00 in the", "K14: {crumb}", "Baking: {baking} "])
+}
+
+test "in a fresh hole in the same ground, nine hours are golden too" {
+  var player = Player.new(seed: 8)
+  expect player.press("zyzyhkkkwwwwp").contains("95.0° on Wed 11:10")
+  screen = player.press("lhbl" + "w".repeat(9) + "hppd")
+  expect_parts(screen, ["9h00 in the ground", "K14: golden", "Baking: 285 "])
+}
+
+test "in a used hole at 75°, a loaf is golden after 21 hours, and gummy two hours sooner" {
+  expect screen_after("{used_hole_at_75}p", seed: 17).contains("75.0° on Wed 18:10")
+  (hours, summary, baking) = each((21, "golden, sweet", 265), (19, "gummy", 237))
+  screen = bake_again_at_75(hours)
+  expect_parts(screen, ["Wed 18:35", "{hours}h00 in the", "K14: {summary}", "Baking: {baking} "])
 }
 
 test "she's asked before she quits, or sleeps a day away" {
