@@ -14,8 +14,9 @@ None.
 5. An order is filled once at most, never after it's due, and never with bread that can't be eaten.
 6. Every shore has ground where the orders can be baked, and I can walk to it.
 7. On ground that would hold steady at one of the readings in the help's table, every whole hour in a
-   range gives the crumb that its row names, for a pot that's buried once. That goes from the reading
-   that I take before I dig, to the time in the ground that the cutting board shows.
+   range gives the crumb that its row names, for a pot that's buried once, whether the hole is fresh or
+   I empty it between the reading and the burial. That goes from the reading that I take before any of
+   the digging, to the time in the ground that the cutting board shows.
 8. I can see every open pit on the map, even without color, unless it's under water or under my feet.
 9. The lake, the rain and a pit each cool by a fixed rate. Each turn, they close this much of the gap
    between the ground and the water, which is at 3°, or for a pit the air. The rates add up.

@@ -1,5 +1,5 @@
 import ./clock
-import ./game { Game }
+import ./game { Action, Game }
 import ./grid
 import ./heat { Causes, Heat, Pull, degree }
 import ./loaf { Loaf }
@@ -86,11 +86,22 @@ fn recipe_on_the_page(crumb: Crumb, column: Int) -> Recipe {
   Recipe { crumb, degrees, shortest: hours[0], longest: hours[1] }
 }
 
-// Returns what a pot feels in these hours, if she starts to dig at `reading`. The hole is open for
-// 15 minutes before the pot is covered, and again for the last 10.
-fn felt_in(ground: Causes, reading: Heat, hours: Int) -> List<Heat> {
+// `pause` is the turns from lifting the old pot until she starts to dig for the new one.
+type Hole = fresh | emptied(pause: Int)
+
+// She may bury again at once, or after another probe, or after an hour's walk for more dough.
+const holes: List<Hole> = [:fresh, :emptied(0), :emptied(2), :emptied(12)]
+
+// Returns what a pot feels in these hours, if she starts to dig at `reading`. Emptying the hole
+// opens it for 10 minutes. It's open for 15 before the pot is covered, and again for the last 10.
+fn felt_in(ground: Causes, reading: Heat, hole: Hole, hours: Int) -> List<Heat> {
   (open, turns) = (Causes { ..ground, digging: 300 }, hours * clock.turns_per_hour)
   var now = reading, felt = List<Heat>()
+  if hole is :emptied(pause) {
+    for _ in 0..2 { now = heat.after_turn(now, open) }
+    for _ in 0..pause { now = heat.after_turn(now, ground) }
+  }
+
   for _ in 0..3 { now = heat.after_turn(now, open) }
   for turn in 0..turns {
     now = heat.after_turn(now, if turn < turns - 2 { ground } else { open })
@@ -100,19 +111,26 @@ fn felt_in(ground: Causes, reading: Heat, hours: Int) -> List<Heat> {
   felt
 }
 
-test "felt_in agrees with the game, while the air is steady from 11:00 until 17:00" {
+test "felt_in agrees with the game however she digs, while the air is steady from 11:00 to 17:00" {
+  (hole, spadework) = each<(Hole, List<Action>)>(
+    (:fresh, [:bury]),
+    (:fresh, [:dig, :bury]),
+    (:emptied(0), [:dig, :keep, :bury]),
+    (:emptied(0), [:unearth, :cut, :keep, :bury]),
+    (:emptied(0), [:dig, :keep, :dig, :bury]),
+    (:emptied(2), [:dig, :keep, :probe, :bury]),
+  )
   var game = Game.new(1)
   for _ in 0..2 { _ = game.act(:walk(:east)) }
-  for _ in 0..5 { _ = game.act(:walk(:north)) }
+  for _ in 0..6 { _ = game.act(:walk(:north)) }
+  if hole is :emptied(_) { _ = game.act(:bury) }
   for _ in 0..3 { _ = game.act(:wait) }
-  _ = game.act(:walk(:north))
   patch = game.shore.land.at(game.place)
   ground = Causes { spring_water: patch.spring.water, spring: patch.flow, air: -4 * degree }
-  expected = felt_in(ground, game.shore.heats[game.place], hours: 5)
+  expected = felt_in(ground, game.shore.heats[game.place], hole, hours: 5)
 
-  _ = game.act(:bury)
-  for _ in 0..5 { _ = game.act(:wait) }
-  _ = game.act(:probe)
+  for action in spadework { _ = game.act(action) }
+  for _ in 0..29 { _ = game.act(:probe) }  // With the lifting, that's five hours.
   _ = game.act(:dig)
   expect game.on_board is some(pot) and pot.temperatures() == expected
 }
@@ -146,13 +164,14 @@ test "on any steady ground, every whole hour in the table gives the crumb that i
 
   // The thermometer shows all three of these as the column's heading.
   reading: Heat = recipe.degrees * degree + each(-50, 0, 49)
+  hole = each(holes)
   grounds = steady_grounds(reading)
   expect grounds.size > 400 and recipe.shortest <= recipe.longest
   for ground in grounds {
     expect heat.after_turn(reading, ground) == reading
     for hours in recipe.shortest..=recipe.longest {
-      if (reading, hours) == (74_950, 43) { continue }  // The next test has this one.
-      expect Loaf.of(felt_in(ground, reading, hours)).crumb == recipe.crumb
+      if (reading, hours) == (74_950, 43) { continue }  // A test below has this one.
+      expect Loaf.of(felt_in(ground, reading, hole, hours)).crumb == recipe.crumb
     }
   }
 }
@@ -161,7 +180,7 @@ test "on any steady ground, every whole hour in the table gives the crumb that i
 test "at 74.95°, 43 hours fall just short of dark, but only over a fierce spring in endless frost" {
   var misses = 0
   for ground in steady_grounds(74_950) {
-    cut = Loaf.of(felt_in(ground, 74_950, hours: 43))
+    cut = Loaf.of(felt_in(ground, 74_950, :fresh, hours: 43))
     if cut.crumb == :dark { continue }
     expect 598 <= cut.baking < 600
     expect ground.spring_water > 132 * degree and ground.air <= -5 * degree
@@ -175,6 +194,6 @@ test "from a reading of 105°, a crust can take the 8 hours that the help says, 
   expect page().contains("a crust can take 8 hours from a reading of 105°")
   reading: Heat = 105 * degree + each(-50, 0, 49)
   grounds = steady_grounds(reading)
-  expect grounds.any(ground => Loaf.of(felt_in(ground, reading, hours: 7)).crust == :soft)
-  expect grounds.all(ground => Loaf.of(felt_in(ground, reading, hours: 8)).crust == :crusty)
+  expect grounds.any(ground => Loaf.of(felt_in(ground, reading, :fresh, hours: 7)).crust == :soft)
+  expect grounds.all(ground => Loaf.of(felt_in(ground, reading, :fresh, hours: 8)).crust == :crusty)
 }
