@@ -100,7 +100,7 @@ turn, a heat and a place into the `Mon 13:10`, `90.4°` and `K6` that you read i
 - The hints, the news that a loaf has set, the thermometer's advice, the help's figures and the total
   of stars.
 - That the help's table of hours gives the crumbs that it names, digging included. Every hour of it is
-  baked on a model of steady ground, under many springs and skies.
+  baked on a model of steady ground, under many springs and skies, in fresh and just emptied holes.
 - The making of shores, weather and orders, the first morning's heat, and the snow, moss and steam.
 - That you can walk to all the land and so fetch any pot, and that a shore has ovens that neither
   fail nor flood. These are tried on generated seeds.

@@ -7,8 +7,9 @@ import ./paint
 
 const oven_degrees: [Int; 4] = [75, 85, 95, 105]
 
-// Burying cools the ground for hours, which costs a loaf up to about this many degree-hours.
-const baking_lost_to_digging = 40
+// Digging cools the ground for hours, and most of all when she empties a hole and at once buries
+// another pot in it. That costs a loaf up to about this many degree-hours.
+const baking_lost_to_digging = 70
 
 pub fn show() {
   ui.label("BREAD IN THE GROUND", style: paint.heading)
@@ -88,4 +89,4 @@ fn hours_between(crumb: Crumb, next: Crumb, degrees: Int) -> Text {
   "{(crumb.from + baking_lost_to_digging).ceil_div(rate)}-{(next.from - 1) / rate}"
 }
 
-expect hours_between(:golden, :brown, 85) == "12-15" and hours_between(:dark, :brick, 95) == "19-25"
+expect hours_between(:golden, :brown, 85) == "13-15" and hours_between(:dark, :brick, 95) == "20-25"

@@ -74,9 +74,9 @@ fn cells_after(title: Str) -> List<Text> {
 
 test "the table gives the hours for each reading, and says that they allow for the digging" {
   expect cells_after("Hours at") == ["75°", "85°", "95°", "105°"]
-  expect cells_after("golden") == ["19-26", "12-15", "8-11", "7-8"]
-  expect cells_after("brown") == ["30-39", "18-23", "13-17", "10-13"]
-  expect cells_after("dark") == ["43-59", "26-35", "19-25", "15-19"]
+  expect cells_after("golden") == ["21-26", "13-15", "9-11", "7-8"]
+  expect cells_after("brown") == ["32-39", "19-23", "14-17", "11-13"]
+  expect cells_after("dark") == ["45-59", "27-35", "20-25", "15-19"]
   expect page().contains("These hours allow for the digging. They're for a pot buried once.")
 }
 
@@ -170,24 +170,9 @@ test "on any steady ground, every whole hour in the table gives the crumb that i
   for ground in grounds {
     expect heat.after_turn(reading, ground) == reading
     for hours in recipe.shortest..=recipe.longest {
-      if (reading, hours) == (74_950, 43) { continue }  // A test below has this one.
       expect Loaf.of(felt_in(ground, reading, hole, hours)).crumb == recipe.crumb
     }
   }
-}
-
-// The owner knows of this, and has chosen to keep the 43.
-test "at 74.95°, 43 hours fall just short of dark, but only over a fierce spring in endless frost" {
-  var misses = 0
-  for ground in steady_grounds(74_950) {
-    cut = Loaf.of(felt_in(ground, 74_950, :fresh, hours: 43))
-    if cut.crumb == :dark { continue }
-    expect 598 <= cut.baking < 600
-    expect ground.spring_water > 132 * degree and ground.air <= -5 * degree
-    misses += 1
-  }
-
-  expect misses == 5
 }
 
 test "from a reading of 105°, a crust can take the 8 hours that the help says, and never more" {

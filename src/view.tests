@@ -331,7 +331,7 @@ test "each morning brings news of the orders" {
 
 test "the help fits on the screen, with its recipes" {
   screen = screen_after("?")
-  expect screen.contains("brown    30-39     18-23") and screen.contains("Press Space")
+  expect screen.contains("brown    32-39     19-23") and screen.contains("Press Space")
   expect not screen.contains("…") and screen_after("??") == screen_after("")
 }
 
