@@ -6,7 +6,7 @@ import ./orders { Order, Stars }
 
 const evening_hour = 18
 
-pub type Page = help | moving_help | shore | notebook | writing
+pub type Page = help | more_help | shore | notebook | writing
 
 // Neither of these can be undone, so she's asked first.
 pub type Question = quit | sleep_early

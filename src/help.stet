@@ -11,7 +11,7 @@ const oven_degrees: [Int; 4] = [75, 85, 95, 105]
 // another pot in it. That costs a loaf up to about this many degree-hours.
 const baking_lost_to_digging = 70
 
-pub fn show() {
+pub fn show_first_page() {
   ui.label("BREAD IN THE GROUND", style: paint.heading)
   ui.text("""
     Hot channels wind under this shore. Find them, and bury your pots of rye dough.
@@ -37,41 +37,40 @@ pub fn show() {
   }
 
   topic("", "These hours allow for the digging. They're for a pot buried once.")
-  topic("Sweet", "14 hours between 60° and 85°. Nothing bakes below 60°.")
-  topic("Crusty", "3 hours at 105°, or less if it's hotter. 20 hours at 110° burn it.")
-  topic("Soggy", "3 hours below 45°. These last three go by the pot's own heat.")
-  topic("", "With the digging, a crust can take 8 hours from a reading of 105°.")
   ui.label("")
   ui.text(
     """
       arrows or hjkl  walk     b  bury a pot          w  wait for the next hour
       p  probe the ground      s  set or tip a stone  z  go home and sleep
       n  notebook              d  dig up a pot, or open or fill a pit
+      u  lift a pot uncut      c  cut the pot that you're carrying
       t  show or hide readings on the map, where ++ is 100° or more
       """,
     style: Style { color: :cyan },
   )
 }
 
-pub fn show_moving() {
+pub fn show_second_page() {
   ui.label("MOVING A POT", style: paint.heading)
   ui.label("You can try a loaf without cutting it, and finish it in better ground.")
-  ui.label("")
   topic("u Lift", "Unearths the pot under your feet uncut, by the same digging as d.")
   topic("", "A straw comes out wet if it's raw, sticky if gummy, or else clean.")
   topic("", "You can carry one uncut pot, and the hut leaves it alone.")
-  ui.label("")
   topic("b Bury", "Buries your uncut pot again, and never fresh dough while you have one.")
   topic("", "After more than two hours out its loaf has set, and can't be buried.")
   topic("", "Each lift starts the two hours anew. A set loaf keeps all week.")
-  ui.label("")
   topic("c Cut", "Cuts your uncut pot. It takes no time, anywhere, even after dark.")
   topic("", "An order waits only until 18:00, so cut its loaf by then.")
   topic("", "A pot that you're carrying as the feast begins is cut for you.")
-  ui.label("")
   topic("The loaf", "Baking, crust, sweetness and sogginess add up over all its burials.")
   topic("", "Time out of the ground counts for nothing, good or bad.")
   topic("", "Each digging lets heat out, so it may need longer than the table says.")
+  ui.label("")
+  ui.label("MORE RECIPES", style: paint.heading)
+  topic("Sweet", "14 hours between 60° and 85°. Nothing bakes below 60°.")
+  topic("Crusty", "3 hours at 105°, or less if it's hotter. 20 hours at 110° burn it.")
+  topic("Soggy", "3 hours below 45°. These three go by the pot's own heat.")
+  topic("", "With the digging, a crust can take 8 hours from a reading of 105°.")
 }
 
 fn topic(title: Str, advice: Str) {

@@ -4,14 +4,19 @@ import ./grid
 import ./heat { Causes, Heat, Pull, degree }
 import ./loaf { Loaf }
 
-fn page() -> Text {
+fn first_page() -> Text {
   var session = ui.Session.new((80, 24))
-  session.render((edit provider) => with ui.View = edit provider { show() }).text()
+  session.render((edit provider) => with ui.View = edit provider { show_first_page() }).text()
+}
+
+fn second_page() -> Text {
+  var session = ui.Session.new((80, 24))
+  session.render((edit provider) => with ui.View = edit provider { show_second_page() }).text()
 }
 
 // Returns the degrees that the help says a pit can take from its neighbors, if it gives any.
 fn promised_drop() -> Int? {
-  rest = try page().cut_text("cools its neighbors by up to ").1
+  rest = try first_page().cut_text("cools its neighbors by up to ").1
   rest.cut_text("°").0.to_int()
 }
 
@@ -67,7 +72,7 @@ fn number_in(text: Str) -> Int {
 }
 
 fn cells_after(title: Str) -> List<Text> {
-  text = page()
+  text = first_page()
   row = text.lines().first_where(line => line.starts_with(title)) else panic("there's no such row")
   row.trim_prefix(title).words().map(cell => "{cell}")
 }
@@ -77,7 +82,7 @@ test "the table gives the hours for each reading, and says that they allow for t
   expect cells_after("golden") == ["21-26", "13-15", "9-11", "7-8"]
   expect cells_after("brown") == ["32-39", "19-23", "14-17", "11-13"]
   expect cells_after("dark") == ["45-59", "27-35", "20-25", "15-19"]
-  expect page().contains("These hours allow for the digging. They're for a pot buried once.")
+  expect first_page().contains("These hours allow for the digging. They're for a pot buried once.")
 }
 
 fn recipe_on_the_page(crumb: Crumb, column: Int) -> Recipe {
@@ -176,7 +181,7 @@ test "on any steady ground, every whole hour in the table gives the crumb that i
 }
 
 test "from a reading of 105°, a crust can take the 8 hours that the help says, and never more" {
-  expect page().contains("a crust can take 8 hours from a reading of 105°")
+  expect second_page().contains("a crust can take 8 hours from a reading of 105°")
   reading: Heat = 105 * degree + each(-50, 0, 49)
   grounds = steady_grounds(reading)
   expect grounds.any(ground => Loaf.of(felt_in(ground, reading, :fresh, hours: 7)).crust == :soft)

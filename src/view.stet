@@ -65,7 +65,7 @@ pub fn show(edit app: App) {
         :shore if app.game.is_over() => feast_page(edit app)
         :shore if app.game.on_board is some(pot) => board_page(edit app, pot)
         :shore => shore_page(edit app)
-        :help | :moving_help => help_page(edit app)
+        :help | :more_help => help_page(edit app)
         :notebook | :writing => notebook_page(edit app)
       })
     }
@@ -96,15 +96,15 @@ fn ask(edit app: App, question: Question) {
 
 fn help_page(edit app: App) {
   is_first = app.page == :help
-  if is_first { help.show() } else { help.show_moving() }
+  if is_first { help.show_first_page() } else { help.show_second_page() }
   ui.spacer()
-  other_page = if is_first { "→ moving a pot, with u and c" } else { "← recipes and keys" }
+  other_page = if is_first { "→ moving a pot and more recipes" } else { "← recipes and keys" }
   ui.styled_text([
     Run { text: "Press Space to go out. ? brings the help back.   ", style: paint.faint },
     Run { text: other_page, style: Style { color: :cyan } },
   ])
 
-  if ui.is_pressed(:right) or ui.is_pressed(:char('l')) { app.page = :moving_help }
+  if ui.is_pressed(:right) or ui.is_pressed(:char('l')) { app.page = :more_help }
   if ui.is_pressed(:left) or ui.is_pressed(:char('h')) { app.page = :help }
   if ui.is_pressed(:char(' ')) or ui.is_pressed(:enter) or is_closed_by('?') { app.page = :shore }
 }

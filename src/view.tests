@@ -350,8 +350,26 @@ test "the help's second page explains moving a pot, and all of it fits" {
   expect_parts(screen, ["u Lift", "b Bury", "c Cut", "sticky", "two hours", "feast", "add up"])
 }
 
+test "the help's second page has the recipes that go by the pot's own heat" {
+  expect_parts(screen_after("?l"), [
+    "Sweet    14 hours", "Crusty   3 hours", "Soggy    3 hours", "the pot's own heat",
+  ])
+}
+
+test "the keys are on the help's first page" {
+  screen = screen_after("?")
+  for key in "hjkl p b s d u c w z n t".words() {
+    expect screen.contains("\n{key}  ") or screen.contains(" {key}  ")
+  }
+}
+
+test "each page of the help ends by saying how to go out, and how to turn it" {
+  (keys, turn) = each(("?", "→ moving a pot and more recipes"), ("?l", "← recipes and keys"))
+  expect screen_after(keys).lines()[23].trim()
+    == "Press Space to go out. ? brings the help back.   {turn}"
+}
+
 test "the help turns back to its first page, and Space leaves either page at once" {
-  expect screen_after("?").contains("→ moving a pot, with u and c")
   expect screen_after("?l" + each(left_arrow, "h", " ?")) == screen_after("?")
   expect screen_after(each("? ", "?l ", "?luc?")) == screen_after("")
 }
