@@ -356,6 +356,17 @@ test "the help's second page has the recipes that go by the pot's own heat" {
   ])
 }
 
+// The view keeps to 80 by 24 in any window, so only a page that's drawn alone has room to spare.
+test "no line of the help is wrapped or cut off at 80 by 24" {
+  keys = each("?", "?l")
+  var roomy = ui.Session.new((200, 100))
+  page = roomy.render((edit provider) => with ui.View = edit provider {
+    if keys == "?" { help.show_first_page() } else { help.show_second_page() }
+  })
+
+  expect screen_after(keys).starts_with(page.text().trim_end())
+}
+
 test "the keys are on the help's first page" {
   screen = screen_after("?")
   for key in "hjkl p b s d u c w z n t".words() {
