@@ -180,10 +180,16 @@ test "on any steady ground, every whole hour in the table gives the crumb that i
   }
 }
 
-test "from a reading of 105°, a crust can take the 8 hours that the help says, and never more" {
-  expect second_page().contains("a crust can take 8 hours from a reading of 105°")
+test "from a reading of 105°, a crust can take the hours that the help says, and never more" {
   reading: Heat = 105 * degree + each(-50, 0, 49)
+  hole = each(holes)
+  (hours, advice) = match hole {
+    :fresh => (8, "a crust can take 8 hours from a reading of 105°")
+    :emptied(_) => (9, "or 9 in a hole that you've just emptied")
+  }
+
+  expect second_page().contains(advice)
   grounds = steady_grounds(reading)
-  expect grounds.any(ground => Loaf.of(felt_in(ground, reading, :fresh, hours: 7)).crust == :soft)
-  expect grounds.all(ground => Loaf.of(felt_in(ground, reading, :fresh, hours: 8)).crust == :crusty)
+  expect grounds.any(ground => Loaf.of(felt_in(ground, reading, hole, hours - 1)).crust == :soft)
+  expect grounds.all(ground => Loaf.of(felt_in(ground, reading, hole, hours)).crust == :crusty)
 }

@@ -478,6 +478,17 @@ test "in a used hole at 75°, a loaf is golden after 21 hours, and gummy two hou
   expect_parts(screen, ["Wed 18:35", "{hours}h00 in the", "K14: {summary}", "Baking: {baking} "])
 }
 
+test "in a used hole at 105°, a crust takes nine hours, as the help says that it can" {
+  to_w13 = "lllllllkkkk"
+  used_hole = "{to_w13}bzyzy{to_w13}wwww"
+  expect screen_after("{used_hole}p", seed: 39).contains("105.0° on Wed 11:10")
+  (hours, summary) = each((8, "golden"), (9, "golden, crusty"))
+  screen = screen_after(used_hole + bake_again(hours), seed: 39)
+  expect screen.contains("{hours}h00 in the ground")
+  expect screen.lines()[0].trim() == "THE LOAF FROM W13: {summary}"
+  expect screen_after("?l").contains("or 9 in a hole that you've just emptied")
+}
+
 test "she's asked before she quits, or sleeps a day away" {
   var player = Player.new()
   expect player.press("z").contains("rest of the day?") and player.press("n").contains("Mon 08:00")
