@@ -70,7 +70,8 @@ pub fn show_second_page() {
   topic("Sweet", "14 hours between 60° and 85°. Nothing bakes below 60°.")
   topic("Crusty", "3 hours at 105°, or less if it's hotter. 20 hours at 110° burn it.")
   topic("Soggy", "3 hours below 45°. These three go by the pot's own heat.")
-  topic("", "With the digging, a crust can take 8 hours from a reading of 105°.")
+  topic("", "With the digging, a crust can take 8 hours from a reading of 105°,")
+  topic("", "or 9 in a hole that you've just emptied.")
 }
 
 fn topic(title: Str, advice: Str) {
