@@ -489,6 +489,33 @@ test "in a used hole at 105°, a crust takes nine hours, as the help says that i
   expect screen_after("?l").contains("or 9 in a hole that you've just emptied")
 }
 
+// Returns the page that has the table of hours, as one line.
+fn advice_with_the_table() -> Text {
+  screen = screen_after("?")
+  expect screen.contains("Hours at")
+  screen.words().list().join(" ")
+}
+
+test "rain during a bake leaves a loaf gummy, and the help warns of it" {
+  var player = Player.new(seed: 28)
+  expect player.press("hkkkkkk" + "w".repeat(8) + "pb").contains("75.0° on Mon 16:10")
+  screen = player.press("zyhkkkkkkwwwwppd")
+  expect_parts(screen, ["J11: gummy", "19h05 in the ground", "Baking: 216 "])
+  expect_parts(advice_with_the_table(), ["are for steady ground", "Rain during a bake slows it."])
+}
+
+test "a reading that's taken just after rain leads to a brick, and the help warns of it" {
+  var player = Player.new(seed: 4)
+  to_w13 = "l".repeat(11) + "kkkk"
+  expect player.press("zy{to_w13}" + "w".repeat(11) + "pb").contains("95.0° on Tue 19:10")
+  screen = player.press("z{to_w13}h" + "w".repeat(12) + "lpd")
+  expect_parts(screen, ["W13: brick", "25h00 in the ground", "Baking: 924 "])
+  expect_parts(advice_with_the_table(), [
+    "For about 12 hours after rain or digging the ground is still warming,",
+    "so a loaf bakes faster than that reading suggests.",
+  ])
+}
+
 test "she's asked before she quits, or sleeps a day away" {
   var player = Player.new()
   expect player.press("z").contains("rest of the day?") and player.press("n").contains("Mon 08:00")
