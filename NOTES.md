@@ -25,6 +25,7 @@ None.
    - A pit: 3% for its own ground, and 0.45% for each of the eight places around it.
 10. Readings from two places never share a line of my notebook.
 11. A line of readings always fits 80 columns.
+12. I can read all of every page of the help at 80 by 24.
 
 ## Other rules that a player would notice
 - A turn is five minutes, and time passes only when she acts. Stones, cutting and writing take no time.
@@ -47,6 +48,8 @@ None.
   noted doesn't end the run, such as waiting, a stone, a pit, or walking away and back. Each day's first
   reading starts a new line.
 - The notebook opens at its end and scrolls by the lines shown, at the feast as during the week.
+- The keys are on the help's first page. The page with the table also warns that its hours need steady
+  ground, and of what rain and recent digging do.
 - The air is part of the weather, so a mild day can thaw frozen ground even while it rains.
 - The forecast is always right, and it never rains on Monday.
 - The map never shows a pot, but each burial goes into the notebook by itself, with its place.

@@ -97,17 +97,19 @@ type Hole = fresh | emptied(pause: Int)
 // She may bury again at once, or after another probe, or after an hour's walk for more dough.
 const holes: List<Hole> = [:fresh, :emptied(0), :emptied(2), :emptied(12)]
 
+fn heat_after(turns: Int, causes: Causes, start: Heat) -> Heat {
+  var now = start
+  for _ in 0..turns { now = heat.after_turn(now, causes) }
+  now
+}
+
 // Returns what a pot feels in these hours, if she starts to dig at `reading`. Emptying the hole
 // opens it for 10 minutes. It's open for 15 before the pot is covered, and again for the last 10.
 fn felt_in(ground: Causes, reading: Heat, hole: Hole, hours: Int) -> List<Heat> {
   (open, turns) = (Causes { ..ground, digging: 300 }, hours * clock.turns_per_hour)
   var now = reading, felt = List<Heat>()
-  if hole is :emptied(pause) {
-    for _ in 0..2 { now = heat.after_turn(now, open) }
-    for _ in 0..pause { now = heat.after_turn(now, ground) }
-  }
-
-  for _ in 0..3 { now = heat.after_turn(now, open) }
+  if hole is :emptied(pause) { now = heat_after(pause, ground, heat_after(2, open, now)) }
+  now = heat_after(3, open, now)
   for turn in 0..turns {
     now = heat.after_turn(now, if turn < turns - 2 { ground } else { open })
     felt.push(now)
@@ -192,4 +194,29 @@ test "from a reading of 105°, a crust can take the hours that the help says, an
   grounds = steady_grounds(reading)
   expect grounds.any(ground => Loaf.of(felt_in(ground, reading, hole, hours - 1)).crust == :soft)
   expect grounds.all(ground => Loaf.of(felt_in(ground, reading, hole, hours)).crust == :crusty)
+}
+
+// Returns the hours for which the table's page says that cooled ground goes on warming.
+fn promised_recovery() -> Int? {
+  rest = try first_page().cut_text("For about ").1
+  rest.cut_text(" hours after rain or digging").0.to_int()
+}
+
+test "after rain or digging, an oven goes on warming for about as long as the help says" {
+  hours = promised_recovery() else panic("the help gives no figure")
+  wait = hours * clock.turns_per_hour
+  settled: Heat = each(75, 85, 95, 105) * degree
+
+  // These are a shower, a long downpour, lifting a pot, and a pit that's left open overnight.
+  (rain, digging, turns) = each((44, 0, 48), (110, 0, 168), (0, 300, 2), (0, 300, 120))
+  var is_any_slow = false
+  for ground in steady_grounds(settled).filter(ground => ground.rain == 0) {
+    cooled = heat_after(turns, Causes { ..ground, rain, digging }, settled)
+    lost = settled - cooled
+    expect 0 <= settled - heat_after(wait, ground, cooled) < lost / 5
+    if settled - heat_after(wait / 2, ground, cooled) > lost / 3 { is_any_slow = true }
+  }
+
+  // Nor is the warning much too strong.
+  expect is_any_slow
 }
