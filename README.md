@@ -27,6 +27,11 @@ It needs a terminal of 80 by 24, and looks best in color. A week isn't saved.
 For a first loaf on shore 1, press Space, walk to R12 and probe. Wait until 18:00, then bury, mark
 and sleep. Go back in the morning and dig.
 
+The help has a table of hours for each crumb. They run from a reading that you take before any of the
+digging, for a pot that's buried once, in a fresh hole or one that you've just emptied. They're only for
+steady ground. Rain during a bake slows it. For about 12 hours after rain or digging the ground is still
+warming, so a loaf bakes faster than a reading taken then suggests.
+
 To see whether a spring pulses, stand on it and probe every hour. The notebook puts a day's run of
 readings from one place side by side, four to a line:
 
@@ -101,6 +106,7 @@ turn, a heat and a place into the `Mon 13:10`, `90.4°` and `K6` that you read i
   of stars.
 - That the help's table of hours gives the crumbs that it names, digging included. Every hour of it is
   baked on a model of steady ground, under many springs and skies, in fresh and just emptied holes.
+  So are the hours for a crust, and the same model checks the 12 hours of warming.
 - The making of shores, weather and orders, the first morning's heat, and the snow, moss and steam.
 - That you can walk to all the land and so fetch any pot, and that a shore has ovens that neither
   fail nor flood. These are tried on generated seeds.

@@ -36,8 +36,11 @@ pub fn show_first_page() {
     )
   }
 
-  topic("", "These hours allow for the digging. They're for a pot buried once.")
-  ui.label("")
+  topic("", "These hours are for steady ground, and for a pot buried once.")
+  topic("", "They allow for the digging, in a fresh hole or one just emptied.")
+  topic("Beware", "Rain during a bake slows it.")
+  topic("", "For about 12 hours after rain or digging the ground is still warming,")
+  topic("", "so a loaf bakes faster than a reading taken then suggests.")
   ui.text(
     """
       arrows or hjkl  walk     b  bury a pot          w  wait for the next hour

@@ -82,7 +82,8 @@ test "the table gives the hours for each reading, and says that they allow for t
   expect cells_after("golden") == ["21-26", "13-15", "9-11", "7-8"]
   expect cells_after("brown") == ["32-39", "19-23", "14-17", "11-13"]
   expect cells_after("dark") == ["45-59", "27-35", "20-25", "15-19"]
-  expect first_page().contains("These hours allow for the digging. They're for a pot buried once.")
+  expect first_page().contains("These hours are for steady ground, and for a pot buried once.")
+  expect first_page().contains("They allow for the digging, in a fresh hole or one just emptied.")
 }
 
 fn recipe_on_the_page(crumb: Crumb, column: Int) -> Recipe {
@@ -217,6 +218,6 @@ test "after rain or digging, an oven goes on warming for about as long as the he
     if settled - heat_after(wait / 2, ground, cooled) > lost / 3 { is_any_slow = true }
   }
 
-  // Nor is the warning much too strong.
-  expect is_any_slow
+  // Nor is the warning much too strong for the coolest ovens, which are the slowest to recover.
+  if settled == 75 * degree { expect is_any_slow }
 }

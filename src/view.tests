@@ -512,7 +512,7 @@ test "a reading that's taken just after rain leads to a brick, and the help warn
   expect_parts(screen, ["W13: brick", "25h00 in the ground", "Baking: 924 "])
   expect_parts(advice_with_the_table(), [
     "For about 12 hours after rain or digging the ground is still warming,",
-    "so a loaf bakes faster than that reading suggests.",
+    "so a loaf bakes faster than a reading taken then suggests.",
   ])
 }
 
