@@ -1,70 +1,71 @@
 fn Game.stamp(self) -> Text { clock.stamp(@now()) }
 
-fn Game.play(edit self, actions: [Action]) {
-  for action in actions { _ = @act(action) }
+// Fails at the first action that's refused.
+pub fn play(edit game: Game, actions: [Action]) {
+  for action in actions { _ = game.act(action) }
 }
 
 test "a step takes five minutes, and the lake and the lava stop her" {
   var game = Game.new(1)
   expect game.act(:walk(:south)) fails :lava
-  game.play([:walk(:north)])
+  play(edit game, [:walk(:north)])
   expect game.place == game.shore.land.hut - grid.columns and game.stamp() == "Mon 08:05"
-  expect game.play(List.filled(grid.rows, Action.walk(:north))) fails :deep_water
+  expect play(edit game, List.filled(grid.rows, Action.walk(:north))) fails :deep_water
   expect not game.shore.land.is_lake(game.place)
 }
 
 test "she waits to the full hour, stops work at dusk, and wakes in the hut" {
   var game = Game.new(1)
-  game.play([:walk(:north), :wait])
+  play(edit game, [:walk(:north), :wait])
   expect game.stamp() == "Mon 09:00"
-  expect game.play(List.filled(24, Action.wait)) fails :dark
+  expect play(edit game, List.filled(24, Action.wait)) fails :dark
   expect game.stamp() == "Mon 21:00"
-  game.play([:sleep])
+  play(edit game, [:sleep])
   expect game.stamp() == "Tue 07:00" and game.place == game.shore.land.hut
 }
 
 test "the week ends at the feast" {
   var game = Game.new(1)
-  expect game.play(List.filled(7, Action.sleep)) fails :week_is_over
+  expect play(edit game, List.filled(7, Action.sleep)) fails :week_is_over
   expect game.stamp() == "Sat 18:00"
 }
 
 test "a probe notes the ground's real heat, with the time, and leaves it as it was" {
   var game = Game.new(1), undisturbed = Game.new(1).shore
-  game.play([:walk(:north), :probe])
+  play(edit game, [:walk(:north), :probe])
   for _ in 0..3 { undisturbed.pass_turn() }
   expect game.shore.heats == undisturbed.heats
 
   (place, found) = (game.place, undisturbed.heats[game.place])
-  game.play([:sleep, :probe])
+  play(edit game, [:sleep, :probe])
   expect game.notebook.entries[0]
     == Entry { turn: clock.at(0, 8) + 3, place, note: :reading(found) }
 }
 
 test "there's no time to probe five minutes before the feast" {
   var game = Game.new(1)
-  game.play(List.filled(5, Action.sleep) + List.filled(10, Action.wait))
-  game.play(List.filled(5, Action.probe) + [:walk(:north)])
+  play(edit game, List.filled(5, Action.sleep) + List.filled(10, Action.wait))
+  play(edit game, List.filled(5, Action.probe) + [:walk(:north)])
   expect game.act(:probe) fails :no_time
   expect game.stamp() == "Sat 17:55"
 }
 
 test "a job that's begun before dark is finished, and its loaf is dealt with" {
   var game = Game.new(1)
-  game.play([:walk(:north), :bury, :sleep] + List.filled(13, Action.wait))
-  game.play(List.filled(5, Action.probe) + [:walk(:north)])
+  play(edit game, [:walk(:north), :bury, :sleep] + List.filled(13, Action.wait))
+  play(edit game, List.filled(5, Action.probe) + [:walk(:north)])
   expect game.act(:dig) == :lifted and game.stamp() == "Tue 21:05"
   expect game.act(:sleep) fails :hands_full
   expect game.act(:mark) fails :hands_full
-  game.play([:write("late"), :keep])
+  play(edit game, [:write("late"), :keep])
   expect game.act(each(Action.walk(:north), :probe, :bury, :dig, :wait)) fails :dark
   expect game.act(:mark) == :set_stone and game.act(:mark) == :took_stone
 }
 
 test "after dark she can't lift a pot, even one that she buried in a pit" {
   var game = Game.new(1)
-  game.play([:walk(:north), :dig, :walk(:south)] + List.filled(12, Action.wait))
-  game.play(List.filled(5, Action.probe) + [:walk(:north), :bury])
+  play(edit game, [:walk(:north), :dig, :walk(:south)] + List.filled(12, Action.wait))
+  play(edit game, List.filled(5, Action.probe) + [:walk(:north), :bury])
   expect game.stamp() == "Mon 21:00"
   expect game.act(:dig) fails :dark
 }
@@ -75,19 +76,19 @@ test "a refusal gives its real reason" {
   expect game.act(:dig) fails :hut_floor
   expect game.act(:give(0)) fails :no_loaf
   expect game.act(:keep) fails :no_loaf
-  game.play([:walk(:north), :bury, :dig])
+  play(edit game, [:walk(:north), :bury, :dig])
   expect game.act(:give(0)) fails :inedible
   expect game.act(:give(each(-1, 3, 10))) fails :not_open
 }
 
 // Leaves her at the last place before the lake, due north of the hut.
 fn Game.go_to_the_water(edit self) {
-  expect @play(List.filled(grid.rows, Action.walk(:north))) fails :deep_water
+  expect play(edit self, List.filled(grid.rows, Action.walk(:north))) fails :deep_water
 }
 
 test "a lifted pot has the ground's heat from every turn, night and digging included" {
   var game = Game.new(1)
-  game.play([:walk(:north), :walk(:north), :bury])
+  play(edit game, [:walk(:north), :walk(:north), :bury])
   place = game.place
 
   // A second shore is watched turn by turn, from 08:25 until she has dug for ten minutes.
@@ -98,7 +99,7 @@ test "a lifted pot has the ground's heat from every turn, night and digging incl
     seen.push(watched.heats[place])
   }
 
-  game.play([:sleep, :walk(:north), :walk(:north)])
+  play(edit game, [:sleep, :walk(:north), :walk(:north)])
   expect game.act(:dig) == :lifted
   expect game.on_board
     == Pot { latest: Burial { place, buried_at: clock.at(0, 8) + 5, temperatures: seen } }
@@ -108,46 +109,55 @@ test "a lifted pot has the ground's heat from every turn, night and digging incl
 test "she has four pots, one to a hole, and fills them again at the hut" {
   var game = Game.new(1)
   expect game.act(:bury) fails :hut_floor
-  for _ in 0..4 { game.play([:walk(:north), :bury]) }
+  for _ in 0..4 { play(edit game, [:walk(:north), :bury]) }
   expect game.act(:bury) fails :occupied
-  game.play([:dig])
+  play(edit game, [:dig])
   expect game.act(:bury) fails :hands_full
-  game.play([:keep])
+  play(edit game, [:keep])
   expect game.act(:bury) fails :no_dough
-  game.play(List.filled(3, Action.walk(:south)))
+  play(edit game, List.filled(3, Action.walk(:south)))
   expect game.act(:walk(:south)) == :refilled and (game.full_pots, game.empty_pots) == (1, 0)
 }
 
 test "digging where there's no pot opens a pit, which she can fill or bury in" {
   var game = Game.new(1)
-  game.play([:walk(:north)])
+  play(edit game, [:walk(:north)])
   expect game.act(:dig) == :opened_pit and game.shore.surface(game.place) == :pit
   expect game.act(:dig) == :filled_pit and game.stamp() == "Mon 08:20"
-  game.play([:dig, :bury])
+  play(edit game, [:dig, :bury])
   expect game.shore.pits.is_empty() and game.stamp() == "Mon 08:35"
 }
 
 test "opening a pit cools its ground, even in the middle of a ring of pits" {
   var dug = Game.new(1)
-  dug.play(List.filled(2, Action.walk(:east)) + List.filled(5, Action.walk(:north)))
+  play(edit dug, List.filled(2, Action.walk(:east)) + List.filled(5, Action.walk(:north)))
   ring: List<Direction> = [:south, :east, :north, :north, :west, :west, :south, :south]
-  for direction in ring { dug.play([:walk(direction), :dig]) }
-  dug.play([:walk(:east), :walk(:north)])
+  for direction in ring { play(edit dug, [:walk(direction), :dig]) }
+  play(edit dug, [:walk(:east), :walk(:north)])
 
   var whole = copy dug
-  dug.play([:dig, :sleep])
-  whole.play([:sleep])
+  play(edit dug, [:dig, :sleep])
+  play(edit whole, [:sleep])
   middle = dug.shore.pits[8]
   expect dug.shore.heats[middle] < whole.shore.heats[middle]
 }
 
 test "nothing that she does without the spade opens a pit, fills one or changes the heat" {
   var game = Game.new(1)
-  game.play([:walk(:north)])
-  if each(false, true) { game.play([:dig]) }
+  play(edit game, [:walk(:north)])
+  if each(false, true) { play(edit game, [:dig]) }
 
   var left_alone = copy game.shore
-  game.play([:mark, :mark, :probe, :write("rain?"), :wait, :walk(:north), :walk(:south), :sleep])
+  play(edit game, [
+    :mark,
+    :mark,
+    :probe,
+    :write("rain?"),
+    :wait,
+    :walk(:north),
+    :walk(:south),
+    :sleep,
+  ])
   while left_alone.now < game.now() { left_alone.pass_turn() }
   expect game.shore.pits == left_alone.pits and game.shore.heats == left_alone.heats
 }
@@ -155,7 +165,7 @@ test "nothing that she does without the spade opens a pit, fills one or changes 
 test "a pot can be lifted from under the flood, but not buried there" {
   var game = Game.new(1)
   game.go_to_the_water()
-  game.play([:bury, :sleep, :sleep])
+  play(edit game, [:bury, :sleep, :sleep])
   game.go_to_the_water()
   expect game.shore.surface(game.place) == :flood
   expect game.act(:dig) == :lifted
@@ -173,13 +183,13 @@ fn Game.minutes_taken(edit self, action: Action) -> Int {
 test "floodwater doubles the time to step into it, and to lift a pot from it" {
   var game = Game.new(1)
   game.go_to_the_water()
-  game.play([:bury, :walk(:south)])
+  play(edit game, [:bury, :walk(:south)])
   expect game.minutes_taken(:walk(:north)) == 5
   expect game.minutes_taken(:dig) == 10
 
-  game.play([:keep, :bury, :sleep, :sleep])
+  play(edit game, [:keep, :bury, :sleep, :sleep])
   game.go_to_the_water()
-  game.play([:walk(:south)])
+  play(edit game, [:walk(:south)])
   expect game.minutes_taken(:walk(:north)) == 10
   expect game.minutes_taken(:dig) == 20
 }
@@ -199,7 +209,7 @@ test "a pot that's buried anywhere can be fetched on any later day" (
   route = List.filled(across.abs(), Action.walk(if across < 0 { :west } else { :east }))
     + List.filled(grid.row_of(game.place) - grid.row_of(place), Action.walk(:north))
 
-  game.play(route + [:bury] + List.filled(1 + nights % 5, Action.sleep) + route + [:dig])
+  play(edit game, route + [:bury] + List.filled(1 + nights % 5, Action.sleep) + route + [:dig])
   expect game.on_board is some(pot) and pot.latest.place == place
   expect game.on_board is some(pot) and pot.first_buried_at() + pot.turns_buried() == game.now()
 }
@@ -207,18 +217,18 @@ test "a pot that's buried anywhere can be fetched on any later day" (
 test "unearthing a pot and cutting it comes to the same as digging it up, even under water" {
   var dug = Game.new(1)
   dug.go_to_the_water()
-  dug.play([:bury, :mark, :wait])
+  play(edit dug, [:bury, :mark, :wait])
   if each(false, true) {
-    dug.play([:sleep, :sleep])
+    play(edit dug, [:sleep, :sleep])
     dug.go_to_the_water()
     expect dug.shore.surface(dug.place) == :flood
   }
 
   var tried = copy dug
-  dug.play([:dig])
-  tried.play([:unearth])
+  play(edit dug, [:dig])
+  play(edit tried, [:unearth])
   expect tried.stones.is_empty() and tried.shore.pits.is_empty() and tried.on_board is none
-  tried.play([:cut])
+  play(edit tried, [:cut])
   expect tried.now() == dug.now() and tried.shore.heats == dug.shore.heats
   expect tried.on_board == dug.on_board and (tried.full_pots, tried.empty_pots) == (3, 1)
 }
@@ -227,55 +237,55 @@ test "she's told why she can't unearth or cut a pot" {
   var game = Game.new(1)
   expect game.act(:cut) fails :no_uncut_pot
   expect game.act(:unearth) fails :no_pot_here
-  game.play([:walk(:north), :bury, :walk(:north), :bury, :unearth, :walk(:south)])
+  play(edit game, [:walk(:north), :bury, :walk(:north), :bury, :unearth, :walk(:south)])
   expect game.act(:unearth) fails :has_uncut_pot
-  game.play([:dig])
+  play(edit game, [:dig])
   expect game.act(:cut) fails :hands_full
 }
 
 test "after dark she can cut a pot, but not unearth one" {
   var game = Game.new(1)
-  game.play([:walk(:north), :bury, :walk(:north), :bury, :unearth, :walk(:south)])
-  game.play(List.filled(13, Action.wait) + [:cut, :keep])
+  play(edit game, [:walk(:north), :bury, :walk(:north), :bury, :unearth, :walk(:south)])
+  play(edit game, List.filled(13, Action.wait) + [:cut, :keep])
   expect game.stamp() == "Mon 21:00"
   expect game.act(:unearth) fails :dark
 }
 
 test "the hut leaves an uncut pot alone, and fills it as soon as it's cut there" {
   var game = Game.new(1)
-  game.play([:walk(:north), :bury, :unearth])
+  play(edit game, [:walk(:north), :bury, :unearth])
   lifted = copy game.uncut
-  game.play([each(Action.walk(:south), :sleep)])
+  play(edit game, [each(Action.walk(:south), :sleep)])
   expect game.uncut == lifted and (game.full_pots, game.empty_pots) == (3, 0)
-  game.play([:cut])
+  play(edit game, [:cut])
   expect game.on_board == lifted and (game.full_pots, game.empty_pots) == (4, 0)
 }
 
 test "burying a pot again needs the usual ground, but no dough" {
   var game = Game.new(1)
-  for _ in 0..4 { game.play([:walk(:north), :bury]) }
-  game.play([:unearth, :walk(:south)])
+  for _ in 0..4 { play(edit game, [:walk(:north), :bury]) }
+  play(edit game, [:unearth, :walk(:south)])
   expect game.act(:bury) fails :occupied
-  game.play([:walk(:east), :dig])
+  play(edit game, [:walk(:east), :dig])
   expect game.minutes_taken(:bury) == 5 and (game.full_pots, game.shore.pots.size) == (0, 4)
-  game.play([:unearth, :walk(:west)] + List.filled(3, Action.walk(:south)))
+  play(edit game, [:unearth, :walk(:west)] + List.filled(3, Action.walk(:south)))
   expect game.act(:bury) fails :hut_floor
 }
 
 test "each lift starts the two hours anew" {
   var game = Game.new(1)
-  game.play([:walk(:north), :bury])
+  play(edit game, [:walk(:north), :bury])
   two_hours = List.filled(12, Action.probe)
-  for _ in 0..3 { game.play([Action.unearth] + two_hours + [:bury]) }
-  game.play([Action.unearth] + two_hours + [:walk(:north)])
+  for _ in 0..3 { play(edit game, [Action.unearth] + two_hours + [:bury]) }
+  play(edit game, [Action.unearth] + two_hours + [:walk(:north)])
   expect game.act(:bury) fails :has_set
 }
 
 test "the feast waits for an uncut pot, and she can do nothing but cut it" {
   var game = Game.new(1)
-  game.play([:walk(:north), :bury, :unearth] + List.filled(6, Action.sleep))
+  play(edit game, [:walk(:north), :bury, :unearth] + List.filled(6, Action.sleep))
   expect game.stamp() == "Sat 18:00" and not game.is_over()
   expect game.act(each(Action.wait, :sleep, :dig, :mark, :bury)) fails :no_time
-  game.play([:cut, :keep])
+  play(edit game, [:cut, :keep])
   expect game.is_over()
 }

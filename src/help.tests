@@ -1,5 +1,5 @@
 import ./clock
-import ./game { Action, Game }
+import ./game { Action, Game, play }
 import ./grid
 import ./heat { Causes, Heat, Pull, degree }
 import ./loaf { Loaf }
@@ -137,7 +137,7 @@ test "felt_in agrees with the game however she digs, while the air is steady fro
   ground = Causes { spring_water: patch.spring.water, spring: patch.flow, air: -4 * degree }
   expected = felt_in(ground, game.shore.heats[game.place], hole, hours: 5)
 
-  for action in spadework { _ = game.act(action) }
+  play(edit game, spadework)
   for _ in 0..29 { _ = game.act(:probe) }  // With the lifting, that's five hours.
   _ = game.act(:dig)
   expect game.on_board is some(pot) and pot.temperatures() == expected

@@ -1,8 +1,4 @@
-import ./game { Action }
-
-fn play(edit game: Game, actions: [Action]) {
-  for action in actions { _ = game.act(action) }
-}
+import ./game { Action, play }
 
 // She stands at R12 on shore 1, where a channel comes near the surface.
 fn at_the_oven() -> Game {

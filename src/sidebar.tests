@@ -1,4 +1,4 @@
-import ./game { Action }
+import ./game { play }
 
 fn frame_for(game: Game) -> tui.Frame {
   var session = ui.Session.new((24, 18))
@@ -73,7 +73,7 @@ test "just the orders that are due today are in red" {
 
 test "it counts the pots that she carries, and times the marked ones from their burial" {
   var game = Game.new(1)
-  actions: List<Action> = [
+  play(edit game, [
     :walk(:north),
     :bury,
     :mark,
@@ -87,7 +87,6 @@ test "it counts the pots that she carries, and times the marked ones from their 
     :dig,
     :keep,
     :wait,
-  ]
-  for action in actions { _ = game.act(action) }
+  ])
   expect section(game, "POTS 0 full, 2 empty") == ["▲ P16 down 1h40", "1 unmarked: see notes"]
 }
