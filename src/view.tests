@@ -1,28 +1,12 @@
-// A Session runs the view with no terminal.
+// The window, and the keys on the shore. Each other subject has a file in played/.
+import ./played/player { Player, expect_parts, line_under_the_map, notes_on, screen_after }
+import ./played/routes {
+  bake_overnight, bury_at_95, to_saturday, to_the_beach, to_the_hut, to_the_oven,
+}
 
 const up = "\x1b[A"
 const right_arrow = "\x1b[C"
 const left_arrow = "\x1b[D"
-
-type Player { app: App, session: ui.Session }
-
-// The player has already closed the opening page.
-fn Player.new(size: (Int, Int) = (80, 24), seed: u32 = 1) -> Player {
-  var player = Player { app: App.new(seed), session: ui.Session.new(size) }
-  _ = player.press(" ")
-  player
-}
-
-// Returns the text on the screen after these keys are typed.
-fn Player.press(edit self, keys: Str) -> Text {
-  @session.send_keys(keys, uses_alt: false)
-  @session.render((edit provider) => with ui.View = edit provider { show(edit @app) }).text()
-}
-
-fn screen_after(keys: Str, seed: u32 = 1) -> Text {
-  var player = Player.new(seed: seed)
-  player.press(keys)
-}
 
 test "the screen shows the time, the weather, the lake and where she is" {
   screen = screen_after("")
@@ -90,8 +74,6 @@ test "a reading is told, and is still in the notebook with its time a day later"
   expect player.press("zyn").contains("Mon 08:20  P15  thermometer {shown}")
 }
 
-fn line_under_the_map(screen: Str) -> Text { screen.lines()[1 + map.height].trim_end() }
-
 fn Player.heat_here(self) -> Text { heat.text(@app.game.shore.heats[@app.game.place]) }
 
 test "the line under the map gives the latest reading here, with the time that it was taken" {
@@ -109,9 +91,6 @@ test "the line under the map gives the latest reading here, with the time that i
   notebook = player.press("n")
   expect notebook.lines()[1].contains("Mon 08:45  R12  thermometer {first}, 10:10 {second}")
 }
-
-// From the hut to O4, which is hot until the lake comes over it.
-const to_the_beach: Text = "h" + "k".repeat(13)
 
 test "floodwater cools the ground at the rate that players know" {
   line = line_under_the_map(screen_after("zy{to_the_beach}" + "w".repeat(8) + "p"))
@@ -190,10 +169,6 @@ test "a lifted loaf is cut, and stays on the board until she decides" {
   expect screen_after("kkbdkzx").contains("Mon 08:35") and screen_after("kkbdx").contains("ravens")
 }
 
-// From the hut to R12, where a channel comes near the surface.
-const to_the_oven = "llkkkkk"
-const to_the_hut = "jjjjjhh"
-
 test "a loaf that's baked overnight fills an order" {
   var player = Player.new()
   expect player.press("{to_the_oven}wwwwwwwwwwwbsz").contains("You wake in the hut. ")
@@ -245,9 +220,6 @@ test "at an open pit after dark, she still can't bury, probe, wait or walk" {
   screen = screen_after(pit_at_nightfall + each("b", "p", "w", "l"))
   expect screen.contains("Mon 21:00") and screen.contains("too dark")
 }
-
-// From the hut in the morning: she buries a pot at 18:00, and cuts a good loaf the next day.
-const bake_overnight: Text = "{to_the_oven}wwwwwwwwwwwbz{to_the_oven}d"
 
 test "a number gives the loaf to the customer beside it, for the stars that are shown" {
   set_time_limit(120s)
@@ -400,9 +372,6 @@ test "a customer doesn't wait for a pot that she starts to dig up at 18:00" {
   expect screen.contains("Tue 18:10") and screen.contains("Freyr has given up waiting")
   expect not screen.contains("give it to Freyr")
 }
-
-// From the hut on Monday: she probes C15, which holds steady all day, and covers a pot at 09:40.
-const bury_at_95: Text = "h".repeat(13) + "kkpb"
 
 // Returns the cutting board.
 fn bake_at_95(hours: Int) -> Text { screen_after(bury_at_95 + "w".repeat(hours) + "pppd") }
@@ -619,12 +588,6 @@ test "a long notebook opens at its end, and scrolls back even after she has writ
   expect player.press(up.repeat(30)).contains("Mon 08:10")
 }
 
-// Returns the lines between the notebook's heading and its keys.
-fn notes_on(screen: Str) -> List<Text> {
-  expect screen.starts_with("NOTEBOOK")
-  screen.lines()[1..rows - 1].filter(line => not line.is_blank()).map(line => "{line.trim_end()}")
-}
-
 test "readings from one place go side by side, four to a line" {
   var player = Player.new()
   expect player.press("h".repeat(5) + "k".repeat(11) + "wwww").contains("Mon 13:00")
@@ -687,10 +650,6 @@ test "the widest lines fit beside the scroll bar, and each arrow scrolls by one 
   expect notes_on(player.press(up))[0]
     == "Mon 08:50  S12  thermometer 117.9°, 09:00 117.9°, 09:10 117.9°, 09:20 117.9°   ┃"
   expect notes_on(player.press("nn")) == opened
-}
-
-fn expect_parts(screen: Str, parts: [Str]) {
-  for part in parts { expect screen.contains(part) }
 }
 
 test "the line of keys gives u and c, and still fits" {
@@ -813,8 +772,6 @@ test "she can cut one pot while she carries another, and then use its hole" {
   expect_parts(player.press("d"), ["R12: golden, crusty", "8h35", "Baking: 355 "])
   expect_parts(player.press("xbs"), ["Mon 17:40", "2 full, 1 empty", "▲ R12 down 8h00"])
 }
-
-const to_saturday: Text = "zy".repeat(5)
 
 test "a pot that she's carrying as the feast begins is cut, and can be given" {
   var player = Player.new()
