@@ -1,12 +1,11 @@
 // The window, and the keys on the shore. Each other subject has a file in played/.
-import ./played/player { Player, expect_parts, line_under_the_map, notes_on, screen_after }
+import ./played/player {
+  Player, down_arrow, expect_parts, left_arrow, line_under_the_map, right_arrow, screen_after,
+  up_arrow,
+}
 import ./played/routes {
   bake_overnight, bury_at_95, to_saturday, to_the_beach, to_the_hut, to_the_oven,
 }
-
-const up = "\x1b[A"
-const right_arrow = "\x1b[C"
-const left_arrow = "\x1b[D"
 
 test "the screen shows the time, the weather, the lake and where she is" {
   screen = screen_after("")
@@ -32,15 +31,16 @@ test "the weather and the water's level are those of the present hour" {
 }
 
 test "the arrows and hjkl both walk" {
-  expect screen_after(up) == screen_after("k") and screen_after(up).contains("Mon 08:05")
+  expect screen_after(up_arrow) == screen_after("k")
+    and screen_after(up_arrow).contains("Mon 08:05")
 }
 
 test "each arrow and each of hjkl goes its own way" {
   (letter, arrow, place) = each(
-    ("k", up, "P15:"),
-    ("j", "\x1b[B", "P17:"),
-    ("h", "\x1b[D", "O16:"),
-    ("l", "\x1b[C", "Q16:"),
+    ("k", up_arrow, "P15:"),
+    ("j", down_arrow, "P17:"),
+    ("h", left_arrow, "O16:"),
+    ("l", right_arrow, "Q16:"),
   )
   expect line_under_the_map(screen_after("k" + each(letter, arrow))).starts_with(place)
 }
@@ -64,14 +64,6 @@ test "she's told why she can't go on" { expect screen_after("j").contains("lava 
 test "a small window says so, and time stands still in it" {
   var player = Player.new((60, 20))
   expect player.press("kz").contains("80 columns") and player.app.game.now() == clock.first_turn
-}
-
-test "a reading is told, and is still in the notebook with its time a day later" {
-  var player = Player.new()
-  screen = player.press("kkp")
-  shown = heat.text(player.app.game.shore.heats[player.app.game.place])
-  expect screen.contains("settles at {shown}") and screen.contains("{shown} on Mon 08:20")
-  expect player.press("zyn").contains("Mon 08:20  P15  thermometer {shown}")
 }
 
 fn Player.heat_here(self) -> Text { heat.text(@app.game.shore.heats[@app.game.place]) }
@@ -130,19 +122,6 @@ test "t hides the readings on the map, and shows them again" {
 }
 
 test "t never shows heat that she hasn't probed" { expect screen_after("kt") == screen_after("k") }
-
-test "she can write a line of her own, whose letters aren't taken for commands" {
-  expect screen_after("knwquick, zap þorri\r").contains("Mon 08:05  P16  “quick, zap þorri”")
-  expect screen_after("nwnever mind\x1b").contains("still blank")
-  expect screen_after("nw  \r").contains("still blank")
-  expect screen_after("nwhi\rnk").contains("Mon 08:05")
-}
-
-test "a pot is baked overnight, and the notebook says where and how it went" {
-  screen = screen_after("kkbzykkdxn")
-  expect screen.contains("Mon 08:25  P15  buried a pot")
-  expect screen.contains("Tue 07:20  P15  cut a loaf after 22h55: raw")
-}
 
 test "the map shows a stone, but never the pot under it" {
   expect not screen_after("kkbk").contains("▲") and screen_after("kkbk").contains("1 unmarked")
@@ -299,62 +278,6 @@ test "a raw loaf isn't offered to anyone" {
 test "each morning brings news of the orders" {
   expect screen_after("zy").count("orders a") == 2
   expect screen_after("zyzy").replace("\n", " ").count("given up") == 2
-}
-
-test "the help fits on the screen, with its recipes" {
-  screen = screen_after("?")
-  expect screen.contains("brown    32-39     19-23") and screen.contains("Press Space")
-  expect not screen.contains("…") and screen_after("??") == screen_after("")
-}
-
-test "the whole help is on a screen of 80 by 24, and gives the hour that a pot is due" {
-  var roomy = Player.new((120, 40))
-  whole = roomy.press("?")
-  screen = screen_after("?")
-  expect screen.words().list() == whole.words().list()
-  expect screen.contains("A pot must be out of the ground by 18:00")
-}
-
-test "the help's second page explains moving a pot, and all of it fits" {
-  var roomy = Player.new((120, 40))
-  screen = screen_after("?" + each(right_arrow, "l"))
-  expect screen.words().list() == roomy.press("?l").words().list()
-  expect_parts(screen, ["u Lift", "b Bury", "c Cut", "sticky", "two hours", "feast", "add up"])
-}
-
-test "the help's second page has the recipes that go by the pot's own heat" {
-  expect_parts(screen_after("?l"), [
-    "Sweet    14 hours", "Crusty   3 hours", "Soggy    3 hours", "the pot's own heat",
-  ])
-}
-
-// The view keeps to 80 by 24 in any window, so only a page that's drawn alone has room to spare.
-test "no line of the help is wrapped or cut off at 80 by 24" {
-  keys = each("?", "?l")
-  var roomy = ui.Session.new((200, 100))
-  page = roomy.render((edit provider) => with ui.View = edit provider {
-    if keys == "?" { help.show_first_page() } else { help.show_second_page() }
-  })
-
-  expect screen_after(keys).starts_with(page.text().trim_end())
-}
-
-test "the keys are on the help's first page" {
-  screen = screen_after("?")
-  for key in "hjkl p b s d u c w z n t".words() {
-    expect screen.contains("\n{key}  ") or screen.contains(" {key}  ")
-  }
-}
-
-test "each page of the help ends by saying how to go out, and how to turn it" {
-  (keys, turn) = each(("?", "→ moving a pot and more recipes"), ("?l", "← recipes and keys"))
-  expect screen_after(keys).lines()[23].trim()
-    == "Press Space to go out. ? brings the help back.   {turn}"
-}
-
-test "the help turns back to its first page, and Space leaves either page at once" {
-  expect screen_after("?l" + each(left_arrow, "h", " ?")) == screen_after("?")
-  expect screen_after(each("? ", "?l ", "?luc?")) == screen_after("")
 }
 
 // From the hut on Monday: she buries a pot at R12 on Tuesday, and waits there until 17:00.
@@ -579,77 +502,6 @@ test "whatever is typed, the screen fits and no pot goes missing" (choices: List
     uncut_pots = if game.uncut is none { 0 } else { 1 }
     expect game.full_pots + game.empty_pots + uncut_pots + game.shore.pots.size == 4
   }
-}
-
-test "a long notebook opens at its end, and scrolls back even after she has written in it" {
-  var player = Player.new()
-  screen = player.press("p".repeat(78) + "z" + "p".repeat(78) + "nwenough\r")
-  expect screen.contains("enough") and not screen.contains("Mon 08:10")
-  expect player.press(up.repeat(30)).contains("Mon 08:10")
-}
-
-test "readings from one place go side by side, four to a line" {
-  var player = Player.new()
-  expect player.press("h".repeat(5) + "k".repeat(11) + "wwww").contains("Mon 13:00")
-  expect line_under_the_map(player.press("pwpwpwpwpwp")).ends_with(" 107.1° on Mon 18:10.")
-  expect notes_on(player.press("n")) == [
-    "Mon 13:10  K6   thermometer 90.4°, 14:10 99.4°, 15:10 103.8°, 16:10 105.8°",
-    "Mon 17:10  K6   thermometer 106.7°, 18:10 107.1°",
-  ]
-}
-
-test "a reading from another place ends a run" {
-  expect notes_on(screen_after("{to_the_oven}plphpn")) == [
-    "Mon 08:45  R12  thermometer 104.6°",
-    "Mon 09:00  S12  thermometer 117.9°",
-    "Mon 09:15  R12  thermometer 104.6°",
-  ]
-}
-
-test "a burial ends a run" {
-  expect notes_on(screen_after("{to_the_oven}ppbppn")) == [
-    "Mon 08:45  R12  thermometer 104.6°, 08:55 104.6°",
-    "Mon 09:10  R12  buried a pot",
-    "Mon 09:20  R12  thermometer 95.8°, 09:30 96.3°",
-  ]
-}
-
-test "a step away and back, a stone, a pit and a wait don't end a run" {
-  expect notes_on(screen_after("{to_the_oven}plhsdwpn"))
-    == ["Mon 08:45  R12  thermometer 104.6°, 10:10 71.2°"]
-}
-
-test "a remark ends a run" {
-  expect notes_on(screen_after("{to_the_oven}pnweggs\rnpn")) == [
-    "Mon 08:45  R12  thermometer 104.6°",
-    "Mon 08:45  R12  “eggs”",
-    "Mon 08:55  R12  thermometer 104.6°",
-  ]
-}
-
-test "readings share a line at the feast too" {
-  var player = Player.new()
-  expect player.press("{to_saturday}ppzy").contains("THE FEAST")
-  expect notes_on(player.press("n")) == ["Sat 07:10  P17  thermometer -0.5°, 07:20 -0.4°"]
-}
-
-test "the next day's reading starts a new line, so that it can't pass for an hour later" {
-  expect notes_on(screen_after("pzywwppn"))
-    == ["Mon 08:10  P17  thermometer -3.7°", "Tue 09:10  P17  thermometer -1.6°, 09:20 -1.6°"]
-}
-
-test "the widest lines fit beside the scroll bar, and each arrow scrolls by one of them" {
-  var player = Player.new()
-  a_day_at_s12 = "{to_the_oven}l" + "p".repeat(48) + "zy"
-  _ = player.press(a_day_at_s12.repeat(2) + each("", "zy".repeat(4)))
-
-  // There are 24 lines, and the page has room for 22.
-  opened = notes_on(player.press("n"))
-  expect opened[0].starts_with("Mon 10:10") and opened[21].starts_with("Tue 15:10")
-  expect notes_on(player.press(up))[0].starts_with("Mon 09:30")
-  expect notes_on(player.press(up))[0]
-    == "Mon 08:50  S12  thermometer 117.9°, 09:00 117.9°, 09:10 117.9°, 09:20 117.9°   ┃"
-  expect notes_on(player.press("nn")) == opened
 }
 
 test "the line of keys gives u and c, and still fits" {

@@ -4,6 +4,11 @@ import ../app { App }
 import ../map
 import ../view
 
+pub const up_arrow = "\x1b[A"
+pub const down_arrow = "\x1b[B"
+pub const right_arrow = "\x1b[C"
+pub const left_arrow = "\x1b[D"
+
 // A Session runs the view with no terminal.
 pub data Player { app: App, session: ui.Session }
 

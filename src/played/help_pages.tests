@@ -1,0 +1,60 @@
+// What the help's pages show, and the keys that turn and close them.
+import extra/term_ui as ui
+import ../help
+import ./player { Player, expect_parts, left_arrow, right_arrow, screen_after }
+
+test "the help fits on the screen, with its recipes" {
+  screen = screen_after("?")
+  expect screen.contains("brown    32-39     19-23") and screen.contains("Press Space")
+  expect not screen.contains("…") and screen_after("??") == screen_after("")
+}
+
+test "the whole help is on a screen of 80 by 24, and gives the hour that a pot is due" {
+  var roomy = Player.new((120, 40))
+  whole = roomy.press("?")
+  screen = screen_after("?")
+  expect screen.words().list() == whole.words().list()
+  expect screen.contains("A pot must be out of the ground by 18:00")
+}
+
+test "the help's second page explains moving a pot, and all of it fits" {
+  var roomy = Player.new((120, 40))
+  screen = screen_after("?" + each(right_arrow, "l"))
+  expect screen.words().list() == roomy.press("?l").words().list()
+  expect_parts(screen, ["u Lift", "b Bury", "c Cut", "sticky", "two hours", "feast", "add up"])
+}
+
+test "the help's second page has the recipes that go by the pot's own heat" {
+  expect_parts(screen_after("?l"), [
+    "Sweet    14 hours", "Crusty   3 hours", "Soggy    3 hours", "the pot's own heat",
+  ])
+}
+
+// The view keeps to 80 by 24 in any window, so only a page that's drawn alone has room to spare.
+test "no line of the help is wrapped or cut off at 80 by 24" {
+  keys = each("?", "?l")
+  var roomy = ui.Session.new((200, 100))
+  page = roomy.render((edit provider) => with ui.View = edit provider {
+    if keys == "?" { help.show_first_page() } else { help.show_second_page() }
+  })
+
+  expect screen_after(keys).starts_with(page.text().trim_end())
+}
+
+test "the keys are on the help's first page" {
+  screen = screen_after("?")
+  for key in "hjkl p b s d u c w z n t".words() {
+    expect screen.contains("\n{key}  ") or screen.contains(" {key}  ")
+  }
+}
+
+test "each page of the help ends by saying how to go out, and how to turn it" {
+  (keys, turn) = each(("?", "→ moving a pot and more recipes"), ("?l", "← recipes and keys"))
+  expect screen_after(keys).lines()[23].trim()
+    == "Press Space to go out. ? brings the help back.   {turn}"
+}
+
+test "the help turns back to its first page, and Space leaves either page at once" {
+  expect screen_after("?l" + each(left_arrow, "h", " ?")) == screen_after("?")
+  expect screen_after(each("? ", "?l ", "?luc?")) == screen_after("")
+}
