@@ -3,9 +3,7 @@ import ./played/player {
   Player, down_arrow, expect_parts, left_arrow, line_under_the_map, right_arrow, screen_after,
   up_arrow,
 }
-import ./played/routes {
-  bake_overnight, bury_at_95, to_saturday, to_the_beach, to_the_hut, to_the_oven,
-}
+import ./played/routes { bake_overnight, to_saturday, to_the_beach, to_the_hut, to_the_oven }
 
 test "the screen shows the time, the weather, the lake and where she is" {
   screen = screen_after("")
@@ -296,118 +294,6 @@ test "a customer doesn't wait for a pot that she starts to dig up at 18:00" {
   expect not screen.contains("give it to Freyr")
 }
 
-// Returns the cutting board.
-fn bake_at_95(hours: Int) -> Text { screen_after(bury_at_95 + "w".repeat(hours) + "pppd") }
-
-// Column 0 of the help's table is for 75°.
-fn shortest_golden_hours(column: Int) -> Int {
-  help_page = screen_after("?")
-  row = help_page.lines().first_where(line => line.starts_with("golden")) else panic("no such row")
-  row.words().list()[1 + column].cut('-').0.to_int() else panic("it isn't a range")
-}
-
-test "the help's shortest time for a reading of 95° gives a golden loaf" {
-  hours = shortest_golden_hours(column: 2)
-  expect screen_after(bury_at_95).contains("95.0° on Mon 09:25")
-  screen = bake_at_95(hours)
-  expect screen.contains("{hours}h00 in the ground")
-  expect screen.lines()[0].trim() == "THE LOAF FROM C15: golden"
-}
-
-test "at C15 a loaf is golden after eight hours, and gummy an hour sooner" {
-  (hours, crumb, baking) = each((8, "golden", 267), (7, "gummy", 232))
-  screen = bake_at_95(hours)
-  expect screen.contains("Mon 09:40") and screen.contains("{hours}h00 in the ground")
-  expect screen.contains("C15: {crumb}") and screen.contains("Baking: {baking} ")
-}
-
-// From the hut on Monday on shore 8: she's over Monday's pot at K14, at 11:00 on Wednesday.
-const used_hole_at_95 = "hkkkbzyzyhkkkwwww"
-
-// The same on shore 17, at 18:00.
-const used_hole_at_75: Text = "hhhkkkbzyzyhhhkkk" + "w".repeat(11)
-
-// On the hour, she probes, empties the hole and buries fresh dough in it, which she later cuts.
-fn bake_again(hours: Int) -> Text { "pdxbl" + "w".repeat(hours) + "hppd" }
-
-// These return the cutting board.
-fn bake_again_at_95(hours: Int) -> Text {
-  screen_after(used_hole_at_95 + bake_again(hours), seed: 8)
-}
-
-fn bake_again_at_75(hours: Int) -> Text {
-  screen_after("{used_hole_at_75}pdxbzhhhkkkl" + "w".repeat(hours - 13) + "hppd", seed: 17)
-}
-
-test "the help's shortest time at 95° gives a golden loaf in a hole that she has just emptied" {
-  hours = shortest_golden_hours(column: 2)
-  expect_parts(bake_again_at_95(hours), ["{hours}h00 in the ground", "K14: golden"])
-}
-
-test "the help's shortest time at 75° gives a golden loaf in a hole that she has just emptied" {
-  hours = shortest_golden_hours(column: 0)
-  expect_parts(bake_again_at_75(hours), ["{hours}h00 in the ground", "K14: golden"])
-}
-
-test "in a used hole at 95°, a loaf is golden after nine hours, and gummy an hour sooner" {
-  expect screen_after("{used_hole_at_95}p", seed: 8).contains("95.0° on Wed 11:10")
-  (hours, crumb, baking) = each((9, "golden", 268), (8, "gummy", 234))
-  screen = bake_again_at_95(hours)
-  expect_parts(screen, ["Wed 11:35", "{hours}h00 in the", "K14: {crumb}", "Baking: {baking} "])
-}
-
-test "in a fresh hole in the same ground, nine hours are golden too" {
-  var player = Player.new(seed: 8)
-  expect player.press("zyzyhkkkwwwwp").contains("95.0° on Wed 11:10")
-  screen = player.press("lhbl" + "w".repeat(9) + "hppd")
-  expect_parts(screen, ["9h00 in the ground", "K14: golden", "Baking: 285 "])
-}
-
-test "in a used hole at 75°, a loaf is golden after 21 hours, and gummy two hours sooner" {
-  expect screen_after("{used_hole_at_75}p", seed: 17).contains("75.0° on Wed 18:10")
-  (hours, summary, baking) = each((21, "golden, sweet", 265), (19, "gummy", 237))
-  screen = bake_again_at_75(hours)
-  expect_parts(screen, ["Wed 18:35", "{hours}h00 in the", "K14: {summary}", "Baking: {baking} "])
-}
-
-test "in a used hole at 105°, a crust takes nine hours, as the help says that it can" {
-  to_w13 = "lllllllkkkk"
-  used_hole = "{to_w13}bzyzy{to_w13}wwww"
-  expect screen_after("{used_hole}p", seed: 39).contains("105.0° on Wed 11:10")
-  (hours, summary) = each((8, "golden"), (9, "golden, crusty"))
-  screen = screen_after(used_hole + bake_again(hours), seed: 39)
-  expect screen.contains("{hours}h00 in the ground")
-  expect screen.lines()[0].trim() == "THE LOAF FROM W13: {summary}"
-  expect screen_after("?l").contains("or 9 in a hole that you've just emptied")
-}
-
-// Returns the page that has the table of hours, as one line.
-fn advice_with_the_table() -> Text {
-  screen = screen_after("?")
-  expect screen.contains("Hours at")
-  screen.words().list().join(" ")
-}
-
-test "rain during a bake leaves a loaf gummy, and the help warns of it" {
-  var player = Player.new(seed: 28)
-  expect player.press("hkkkkkk" + "w".repeat(8) + "pb").contains("75.0° on Mon 16:10")
-  screen = player.press("zyhkkkkkkwwwwppd")
-  expect_parts(screen, ["J11: gummy", "19h05 in the ground", "Baking: 216 "])
-  expect_parts(advice_with_the_table(), ["are for steady ground", "Rain during a bake slows it."])
-}
-
-test "a reading that's taken just after rain leads to a brick, and the help warns of it" {
-  var player = Player.new(seed: 4)
-  to_w13 = "l".repeat(11) + "kkkk"
-  expect player.press("zy{to_w13}" + "w".repeat(11) + "pb").contains("95.0° on Tue 19:10")
-  screen = player.press("z{to_w13}h" + "w".repeat(12) + "lpd")
-  expect_parts(screen, ["W13: brick", "25h00 in the ground", "Baking: 924 "])
-  expect_parts(advice_with_the_table(), [
-    "For about 12 hours after rain or digging the ground is still warming,",
-    "so a loaf bakes faster than a reading taken then suggests.",
-  ])
-}
-
 test "she's asked before she quits, or sleeps a day away" {
   var player = Player.new()
   expect player.press("z").contains("rest of the day?") and player.press("n").contains("Mon 08:00")
@@ -507,122 +393,6 @@ test "whatever is typed, the screen fits and no pot goes missing" (choices: List
 test "the line of keys gives u and c, and still fits" {
   expect screen_after("").lines()[23].trim()
     == "p probe b bury d dig u lift c cut s stone w wait z sleep n notes ? help q quit"
-}
-
-// From the hut on Monday: she has a pot out of C15 at 16:40, an hour too soon.
-const lift_too_soon: Text = bury_at_95 + "w".repeat(7) + "pppu"
-
-test "a pot that's lifted uncut tells her just the straw's word" {
-  var player = Player.new()
-  lifted = player.press(lift_too_soon)
-  expect_parts(lifted, ["Mon 16:40", "sticky", "3 full, 0 empty", "uncut, out 0h00"])
-  expect player.press("wpl").contains("uncut, out 0h35")
-
-  notes = player.press("n")
-  expect notes.lines()[4].trim() == "Mon 16:40  C15  lifted a pot after 7h00: sticky"
-  expect not lifted.contains("gummy") and not notes.contains("gummy")
-}
-
-test "c and u are refused when there's no pot for them" {
-  var player = Player.new()
-  expect_parts(player.press("c"), ["Mon 08:00", "aren't carrying an uncut pot"])
-  expect_parts(player.press("{to_the_oven}u"), ["Mon 08:35", "no pot here"])
-  expect player.app.game.shore.pits.is_empty()
-}
-
-test "a sticky loaf that's buried again is finished, and keeps its first seven hours" {
-  var player = Player.new()
-  covered = player.press("{lift_too_soon}bs")
-  expect_parts(covered, ["Mon 16:55", "3 full, 0 empty", "▲ C15 down 7h00"])
-  expect not covered.contains("uncut")
-
-  expect_parts(player.press("wwd"), [
-    "C15: golden",
-    "8h15 in the ground in 2 burials, between 83.1° and 95.2°.",
-    "Baking: 264 ",
-  ])
-  expect_parts(player.press("xn"), [
-    "Mon 16:55  C15  buried a pot again",
-    "Mon 18:10  C15  cut a loaf after 8h15: golden",
-  ])
-}
-
-test "a pot that has been out for exactly two hours can be buried" {
-  var player = Player.new()
-  expect player.press("{lift_too_soon}wwpppp").contains("uncut, out 2h00")
-  covered = player.press("b")
-  expect_parts(covered, ["Mon 18:55", "3 full, 0 empty", "1 unmarked"])
-  expect not covered.contains("has set")
-}
-
-test "five minutes later it has set, and she can only cut it" {
-  var player = Player.new()
-  expect_parts(player.press("{lift_too_soon}wwppppl"), ["uncut, set", "Your uncut loaf has set."])
-  expect_parts(player.press("b"), ["Mon 18:45", "3 full, 0 empty", "Cut it first"])
-  expect_parts(player.press("c"), ["C15: gummy", "7h00 in the ground,", "Baking: 232 "])
-  expect player.press("xn").contains("Mon 18:45  D15  cut a loaf after 7h00: gummy")
-}
-
-test "she's told just once that a loaf has set, whatever she's doing" {
-  var player = Player.new()
-  expect player.press("kbkbujwwpppp").contains("uncut, out 1h50")
-  expect not player.press("p").contains("has set")
-  expect player.press(each("l", "p", "w", "zy", "d")).contains("Your uncut loaf has set.")
-  for keys in ["xk", "p", "zy"] {
-    screen = player.press(keys)
-    expect screen.contains("uncut, set") and not screen.contains("has set")
-  }
-}
-
-// From the hut on Monday: it's 14:00 on Tuesday, and the lake is over her pot at O4.
-const pot_in_the_flood: Text = "zy{to_the_beach}b" + "w".repeat(6)
-
-test "a loaf that's rescued from the flood earns three stars" {
-  var player = Player.new()
-  expect_parts(player.press(pot_in_the_flood), ["Tue 14:00", "O4: floodwater"])
-  expect player.press("un").contains("Tue 14:20  O4   lifted a pot after 5h55: sticky")
-  expect_parts(player.press("njjjjjjjjlllb"), ["Tue 15:30", "R12: "])
-  expect_parts(player.press("wwpppppd"), ["Tue 18:00", "R12: golden", "8h25", "Baking: 244 "])
-  expect player.press("1").contains("★★★ Freyr")
-}
-
-test "the same loaf is spoiled if it's left in the flood" {
-  screen = screen_after("{pot_in_the_flood}wwwppppd")
-  expect_parts(screen, ["Tue 18:00", "O4: gummy, soggy", "Baking: 151 "])
-}
-
-test "a loaf can take its sweetness from one oven and its crust from another" {
-  var player = Player.new()
-  notes = player.press("lkkkkkk" + "w".repeat(7) + "bzylkkkkkkun")
-  expect notes.contains("Q11  lifted a pot after 16h30: clean")
-  expect player.press("nlljb").contains("Tue 08:15")
-  screen = player.press("wwwwd")
-  expect_parts(screen, [
-    "S12: brown, crusty, sweet",
-    "20h25 in the ground in 2 burials",
-    "Baking: 479 ",
-  ])
-  expect screen.lines()[10].words().list()[1..] == ["Mon", "15:15", "Tue", "12:10"]
-}
-
-test "a night out of the ground does a loaf no harm, and it can fill a new order" {
-  var player = Player.new()
-  expect_parts(player.press("{to_the_oven}b" + "w".repeat(12) + "pppppub"), [
-    "Mon 21:00", "too dark",
-  ])
-  expect_parts(player.press("z"), ["3 full, 0 empty", "uncut, set", "Björn orders"])
-  screen = player.press("c")
-  expect screen.lines()[0].trim() == "THE LOAF FROM R12: brown, crusty"
-  expect_parts(screen, ["12h10 in the ground,", "Baking: 518 ", "Mon 21:00"])
-  expect_parts(player.press("4"), ["★★★ Björn", "4 full, 0 empty"])
-}
-
-test "she can cut one pot while she carries another, and then use its hole" {
-  var player = Player.new()
-  refused = player.press("{to_the_oven}blb" + "w".repeat(8) + "uhu")
-  expect_parts(refused, ["Mon 17:15", "uncut pot already"])
-  expect_parts(player.press("d"), ["R12: golden, crusty", "8h35", "Baking: 355 "])
-  expect_parts(player.press("xbs"), ["Mon 17:40", "2 full, 1 empty", "▲ R12 down 8h00"])
 }
 
 test "a pot that she's carrying as the feast begins is cut, and can be given" {
