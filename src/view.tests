@@ -1,9 +1,8 @@
 // The window, and the keys on the shore. Each other subject has a file in played/.
 import ./played/player {
-  Player, down_arrow, expect_parts, left_arrow, line_under_the_map, right_arrow, screen_after,
-  up_arrow,
+  Player, down_arrow, left_arrow, line_under_the_map, right_arrow, screen_after, up_arrow,
 }
-import ./played/routes { bake_overnight, to_saturday, to_the_beach, to_the_hut, to_the_oven }
+import ./played/routes { to_the_beach, to_the_oven }
 
 test "the screen shows the time, the weather, the lake and where she is" {
   screen = screen_after("")
@@ -141,20 +140,6 @@ test "the forecast warns of the flood that hides a stone on the beach" {
   expect not player.press("zy").contains("▲") and player.app.game.stones.size == 1
 }
 
-test "a lifted loaf is cut, and stays on the board until she decides" {
-  expect screen_after("kkbdkz").contains("THE LOAF FROM P15: raw")
-  expect screen_after("kkbdkzx").contains("Mon 08:35") and screen_after("kkbdx").contains("ravens")
-}
-
-test "a loaf that's baked overnight fills an order" {
-  var player = Player.new()
-  expect player.press("{to_the_oven}wwwwwwwwwwwbsz").contains("You wake in the hut. ")
-  screen = player.press("{to_the_oven}d")
-  expect screen.contains("R12: brown") and screen.contains("★★★")
-  expect player.press("2").contains("Grandmother") and player.app.game.orders.stars() == 3
-  expect player.app.game.orders.open(player.app.game.now()) == [0, 2, 3, 4]
-}
-
 // From the hut on Monday: she's at R12 at 20:50, so her next job ends in the dark.
 const at_dusk: Text = to_the_oven + "w".repeat(12) + "ppppp"
 
@@ -198,100 +183,12 @@ test "at an open pit after dark, she still can't bury, probe, wait or walk" {
   expect screen.contains("Mon 21:00") and screen.contains("too dark")
 }
 
-test "a number gives the loaf to the customer beside it, for the stars that are shown" {
-  set_time_limit(120s)
-
-  // As orders are filled or lapse, the numbers stop matching their places in the week's list.
-  (earlier, offers) = each(
-    ("", 5),
-    ("zy", 5),
-    ("zyzyzyzy", 2),
-    ("{bake_overnight}3{to_the_hut}", 4),
-    ("{bake_overnight}4{to_the_hut}", 4),
-  )
-  var player = Player.new()
-  screen = player.press(earlier + bake_overnight)
-  expect screen.count("give it to") == offers and screen.contains("x  eat it yourself")
-
-  number = each(0..=6)
-  before = copy player.app.game
-  _ = player.press("{number}")
-  after = player.app.game
-  if not (1 <= number <= offers) {
-    expect after.orders == before.orders and after.on_board == before.on_board
-    return
-  }
-
-  offer = screen.lines().first_where(line => line.starts_with(" {number}  give it to"))
-    else panic("{number} isn't offered")
-
-  for index, order in after.orders.all {
-    if offer.contains(order.customer) {
-      expect order.stars == offer.count("★") and offer.contains(order.wish.words())
-      expect player.app.message.contains("{offer.words().last() else ""} {order.customer} ")
-    } else {
-      expect order == before.orders.all[index]
-    }
-  }
-
-  expect after.orders.stars() == before.orders.stars() + offer.count("★")
-}
-
-test "after two nights, the board, the offers and the notebook all judge the whole bake" {
-  var player = Player.new()
-  to_a_slow_oven = "lkkk"
-  screen = player.press("{to_a_slow_oven}bzyzy{to_a_slow_oven}d")
-  expect screen.contains(": dark, sweet")
-  offer =
-    screen.lines().first_where(line => line.starts_with(" 1  give")) else panic("there's no offer")
-  expect offer.contains(" dark ") and offer.contains("★★★")
-  expect player.press("1").contains("★★★") and player.press("n").contains(": dark, sweet")
-}
-
 test "ground that bakes a good loaf isn't called too cool to bake in" {
   var player = Player.new()
   to_mild_ground = "{to_the_oven}kk"
   probed = player.press("{to_mild_ground}p")
   expect player.press("bzyzy{to_mild_ground}d").contains("R10: golden, sweet")
   expect probed.contains("settles at 69.") and not probed.contains("too cool")
-}
-
-test "a loaf that she eats herself fills no order" {
-  var player = Player.new()
-  expect player.press("{bake_overnight}x").contains("You eat it warm")
-  expect player.app.game.orders.stars() == 0
-}
-
-test "a loaf that's cut just as the feast begins can still be given" {
-  var player = Player.new()
-  _ = player.press("zy".repeat(5) + "{to_the_oven}b" + "w".repeat(10) + "pppppd")
-  expect player.app.game.now() == clock.last_turn
-  expect player.press("1").contains("THE FEAST") and player.app.game.orders.stars() > 0
-}
-
-test "a raw loaf isn't offered to anyone" {
-  expect not screen_after("kkbd").contains("give it") and screen_after("kkbd1").contains("THE LOAF")
-}
-
-test "each morning brings news of the orders" {
-  expect screen_after("zy").count("orders a") == 2
-  expect screen_after("zyzy").replace("\n", " ").count("given up") == 2
-}
-
-// From the hut on Monday: she buries a pot at R12 on Tuesday, and waits there until 17:00.
-const an_hour_before_due: Text = "zy{to_the_oven}bs" + "w".repeat(10)
-
-test "a loaf that's cut at 18:00 is in time" {
-  var player = Player.new()
-  screen = player.press("{an_hour_before_due}pppppd")
-  expect screen.contains("Tue 18:00") and screen.contains("1  give it to Freyr")
-  expect player.press("1").contains("★★★ Freyr")
-}
-
-test "a customer doesn't wait for a pot that she starts to dig up at 18:00" {
-  screen = screen_after("{an_hour_before_due}wd")
-  expect screen.contains("Tue 18:10") and screen.contains("Freyr has given up waiting")
-  expect not screen.contains("give it to Freyr")
 }
 
 test "she's asked before she quits, or sleeps a day away" {
@@ -302,36 +199,6 @@ test "she's asked before she quits, or sleeps a day away" {
   expect not player.session.has_quit()
   _ = player.press("qy")
   expect player.session.has_quit()
-}
-
-test "the week ends with the feast, which counts the stars and names the shore" {
-  var player = Player.new()
-  screen = player.press("{to_the_oven}wwwwwwwwwwwbz{to_the_oven}d2" + "zy".repeat(5))
-  for part in ["3 of 30 stars", "★★★", "--seed 1.", "cut it thin"] { expect screen.contains(part) }
-  expect player.press("n").contains("cut a loaf")
-  _ = player.press("nq")
-  expect player.session.has_quit()
-}
-
-test "the stars that she earns are shown at once, and beside their customer at the feast" {
-  var player = Player.new()
-  expect player.press("{bake_overnight}1").lines()[0].contains("★ 2")
-  lines = player.press("zy".repeat(5)).lines()
-  for index, order in player.app.game.orders.all {
-    stars = if index == 0 { "★★☆" } else { "☆☆☆" }
-    expect lines.any(line => line.contains(order.customer) and line.contains(stars))
-  }
-}
-
-test "the feast reveals the real heat of ground that she never probed" {
-  var player = Player.new()
-  lines = player.press("zy".repeat(6)).lines()
-  for place, ground in player.app.game.shore.heats {
-    if 60_000 <= ground < 100_000 {
-      (row, left) = (lines[2 + grid.row_of(place)].char_list(), 3 + 2 * grid.column_of(place))
-      expect "{row[left]}{row[left + 1]}" == "{ground / 1000}"
-    }
-  }
 }
 
 test "she's told when night falls, and when an order lapses as she digs" {
@@ -393,47 +260,4 @@ test "whatever is typed, the screen fits and no pot goes missing" (choices: List
 test "the line of keys gives u and c, and still fits" {
   expect screen_after("").lines()[23].trim()
     == "p probe b bury d dig u lift c cut s stone w wait z sleep n notes ? help q quit"
-}
-
-test "a pot that she's carrying as the feast begins is cut, and can be given" {
-  var player = Player.new()
-  screen = player.press("{to_saturday}{to_the_oven}b" + "w".repeat(10) + "uw")
-  expect player.app.game.now() == clock.last_turn
-  expect_parts(screen, [
-    "R12: golden", "9h20", "Baking: 329 ", "The feast begins", "give it to Ingi",
-  ])
-  expect player.press("2").contains("THE FEAST   2 of 30 stars")
-}
-
-test "at the feast, the loaf on the board goes before the one that she's carrying" {
-  var player = Player.new()
-  first = player.press("{to_saturday}lkkkkkkbjlb" + "w".repeat(9) + "uhkpppd")
-  expect_parts(first, ["Sat 18:00", "Q11: raw", "Baking: 99 "])
-  expect_parts(player.press("x"), ["R12: golden", "8h55", "Baking: 308 ", "give it to Ingi"])
-  expect player.press("2").contains("THE FEAST   2 of 30 stars")
-}
-
-test "both of the feast's loaves can be given, each by a key of its own" {
-  var player = Player.new()
-  first = player.press("{to_saturday}{to_the_oven}blb" + "w".repeat(8) + "pppuhwpppppd")
-  expect first.contains("THE LOAF FROM R12")
-  expect_parts(player.press("2"), ["THE LOAF FROM S12", "★★☆ Ingi"])
-  expect player.press("1").contains("THE FEAST")
-  expect player.app.game.orders.all.count(order => order.stars is not none) == 2
-}
-
-test "whatever takes her to 18:00 on Saturday, the board opens, and all of it fits" {
-  keys = each("uzy", "uppppp", "pppppu", "uppppd", "uppppkk")
-  screen = screen_after("{to_saturday}{to_the_oven}b" + "w".repeat(10) + keys)
-  expect_parts(screen, ["THE LOAF FROM R12", "give it to Ingi", "x  eat it"])
-  expect not screen.contains("…") and not screen.contains("d fills it")
-}
-
-test "if the last order is filled early the week ends at once, but at 18:00 her pot is still cut" {
-  var player = Player.new()
-  _ = player.press("{to_saturday}{to_the_oven}blblbu" + "w".repeat(9) + "hd1h")
-  (delay, heading) = each(("", "THE FEAST"), ("ppp", "THE LOAF FROM T12"))
-  expect player.press("{delay}d1").contains(heading)
-  expect (player.app.game.uncut is not none) == (heading == "THE FEAST")
-  expect player.app.game.orders.are_settled(player.app.game.now())
 }
