@@ -1,3 +1,4 @@
+import ./played/player { expect_parts }
 import ./pot { Burial }
 
 fn board_for(temperatures: [Heat]) -> Text {
@@ -11,10 +12,13 @@ fn board_of(pot: Pot) -> Text {
 
 test "the board tells of a night that the lake came in" {
   board = board_for(List.filled(180, Heat(95_000)) + List.filled(60, Heat(22_500)))
-  for part in ["E2: brown, soggy", "20h00", "between 22.5° and 95.0°", "Baking: 525", "Tue 08:00"] {
-    expect board.contains(part)
-  }
-
+  expect_parts(board, [
+    "E2: brown, soggy",
+    "20h00",
+    "between 22.5° and 95.0°",
+    "Baking: 525",
+    "Tue 08:00",
+  ])
   expect board.lines()[10].words().list()[1..] == ["Mon", "12:00", "Tue", "08:00"]
 
   // The row for 75° to 90° is full for the first three quarters of the bake.
@@ -28,9 +32,12 @@ test "a long bake is judged from its first turn to its last" {
       + List.filled(1200, Heat(65_000))
       + List.filled(12, Heat(85_000))
   )
-  for part in ["dark, crusty, sweet, soggy", "105h30", "between 30.0° and 110.0°", "Baking: 600"] {
-    expect board.contains(part)
-  }
+  expect_parts(board, [
+    "dark, crusty, sweet, soggy",
+    "105h30",
+    "between 30.0° and 110.0°",
+    "Baking: 600",
+  ])
 }
 
 test "a loaf from three holes has them all, end to end, and nothing from between them" {

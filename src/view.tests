@@ -1,12 +1,12 @@
 // The window, and the keys on the shore. Each other subject has a file in played/.
 import ./played/player {
-  Player, down_arrow, left_arrow, line_under_the_map, right_arrow, screen_after, up_arrow,
+  Player, down_arrow, expect_parts, left_arrow, line_under_the_map, right_arrow, screen_after,
+  up_arrow,
 }
 import ./played/routes { to_the_oven }
 
 test "the screen shows the time, the weather, the lake and where she is" {
-  screen = screen_after("")
-  for part in ["Mon 08:00", "hard frost", "≈", "@", "17: your hut"] { expect screen.contains(part) }
+  expect_parts(screen_after(""), ["Mon 08:00", "hard frost", "≈", "@", "17: your hut"])
 }
 
 test "the weather and the water's level are those of the present hour" {

@@ -48,8 +48,8 @@ test "the help's shortest time for a reading of 95° gives a golden loaf" {
 test "at C15 a loaf is golden after eight hours, and gummy an hour sooner" {
   (hours, crumb, baking) = each((8, "golden", 267), (7, "gummy", 232))
   screen = bake_at_95(hours)
-  expect screen.contains("Mon 09:40") and screen.contains("{hours}h00 in the ground")
-  expect screen.contains("C15: {crumb}") and screen.contains("Baking: {baking} ")
+  expect_parts(screen, ["Mon 09:40", "{hours}h00 in the ground"])
+  expect_parts(screen, ["C15: {crumb}", "Baking: {baking} "])
 }
 
 test "the help's shortest time at 95° gives a golden loaf in a hole that she has just emptied" {

@@ -1,5 +1,5 @@
 // Cutting a loaf, and filling an order with it in time.
-import ./player { Player, screen_after }
+import ./player { Player, expect_parts, screen_after }
 import ./routes { bake_overnight, to_the_hut, to_the_oven }
 
 // From the hut on Monday: she buries a pot at R12 on Tuesday, and waits there until 17:00.
@@ -18,7 +18,7 @@ test "a loaf that's baked overnight fills an order" {
   var player = Player.new()
   expect player.press("{to_the_oven}wwwwwwwwwwwbsz").contains("You wake in the hut. ")
   screen = player.press("{to_the_oven}d")
-  expect screen.contains("R12: brown") and screen.contains("★★★")
+  expect_parts(screen, ["R12: brown", "★★★"])
   expect player.press("2").contains("Grandmother") and player.app.game.orders.stars() == 3
   expect player.app.game.orders.open(player.app.game.now()) == [0, 2, 3, 4]
 }
@@ -87,12 +87,12 @@ test "each morning brings news of the orders" {
 test "a loaf that's cut at 18:00 is in time" {
   var player = Player.new()
   screen = player.press("{an_hour_before_due}pppppd")
-  expect screen.contains("Tue 18:00") and screen.contains("1  give it to Freyr")
+  expect_parts(screen, ["Tue 18:00", "1  give it to Freyr"])
   expect player.press("1").contains("★★★ Freyr")
 }
 
 test "a customer doesn't wait for a pot that she starts to dig up at 18:00" {
   screen = screen_after("{an_hour_before_due}wd")
-  expect screen.contains("Tue 18:10") and screen.contains("Freyr has given up waiting")
+  expect_parts(screen, ["Tue 18:10", "Freyr has given up waiting"])
   expect not screen.contains("give it to Freyr")
 }

@@ -1,7 +1,7 @@
 // What she learns of the ground by walking and probing, and the stones that she sets on it.
 import ../grid
 import ../heat
-import ./player { Player, line_under_the_map, screen_after }
+import ./player { Player, expect_parts, line_under_the_map, screen_after }
 import ./routes { to_the_beach, to_the_oven }
 
 fn Player.heat_here(self) -> Text { heat.text(@app.game.shore.heats[@app.game.place]) }
@@ -89,6 +89,6 @@ test "she isn't told to mark a pot that's under a stone already" {
 test "the forecast warns of the flood that hides a stone on the beach" {
   var player = Player.new()
   screen = player.press("k".repeat(grid.rows) + "szy")
-  expect screen.contains("▲") and screen.contains("Rain 5 h, lake +14 cm")
+  expect_parts(screen, ["▲", "Rain 5 h, lake +14 cm"])
   expect not player.press("zy").contains("▲") and player.app.game.stones.size == 1
 }

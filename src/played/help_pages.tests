@@ -5,7 +5,7 @@ import ./player { Player, expect_parts, left_arrow, right_arrow, screen_after }
 
 test "the help fits on the screen, with its recipes" {
   screen = screen_after("?")
-  expect screen.contains("brown    32-39     19-23") and screen.contains("Press Space")
+  expect_parts(screen, ["brown    32-39     19-23", "Press Space"])
   expect not screen.contains("…") and screen_after("??") == screen_after("")
 }
 

@@ -1,5 +1,5 @@
 // What she can still do as night falls, and what she's told.
-import ./player { Player, screen_after }
+import ./player { Player, expect_parts, screen_after }
 import ./routes { to_the_oven }
 
 // From the hut on Monday: she's at R12 at 20:50, so her next job ends in the dark.
@@ -16,21 +16,19 @@ test "she's told when night falls, and when an order lapses as she digs" {
 test "a pot that's buried as night falls can be marked" {
   var player = Player.new()
   screen = player.press("{at_dusk}b")
-  expect screen.contains("Mon 21:05") and screen.contains("Mark it with s.")
+  expect_parts(screen, ["Mon 21:05", "Mark it with s."])
   expect player.press("sz").contains("▲ R12 down 9h55")
 }
 
 test "she's told that she can fill a pit that she opens as night falls, and she can" {
   var player = Player.new()
   opened = player.press(pit_at_nightfall)
-  for part in ["Mon 21:00", "P11: a pit", "d fills it", "Night has fallen"] {
-    expect opened.contains(part)
-  }
+  expect_parts(opened, ["Mon 21:00", "P11: a pit", "d fills it", "Night has fallen"])
 
   filled = player.press("d")
-  expect filled.contains("Mon 21:05") and filled.contains("You fill the pit")
+  expect_parts(filled, ["Mon 21:05", "You fill the pit"])
   refused = player.press("d")
-  expect refused.contains("Mon 21:05") and refused.contains("too dark")
+  expect_parts(refused, ["Mon 21:05", "too dark"])
   expect player.app.game.shore.pits.is_empty()
 }
 
@@ -38,10 +36,10 @@ test "filling a pit after dark saves the loaf beside it" {
   (keys, summary, baking) = each(("d", "golden, sweet", 290), ("", "gummy", 163))
   screen = screen_after("{pit_at_nightfall}{keys}zlkkkkkkd")
   expect screen.lines()[0].trim() == "THE LOAF FROM Q11: {summary}"
-  expect screen.contains("Tue 07:45") and screen.contains("Baking: {baking} ")
+  expect_parts(screen, ["Tue 07:45", "Baking: {baking} "])
 }
 
 test "at an open pit after dark, she still can't bury, probe, wait or walk" {
   screen = screen_after(pit_at_nightfall + each("b", "p", "w", "l"))
-  expect screen.contains("Mon 21:00") and screen.contains("too dark")
+  expect_parts(screen, ["Mon 21:00", "too dark"])
 }

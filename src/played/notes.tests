@@ -1,13 +1,13 @@
 // What the notebook's page shows, and writing and scrolling in it.
 import ../heat
-import ./player { Player, line_under_the_map, notes_on, screen_after, up_arrow }
+import ./player { Player, expect_parts, line_under_the_map, notes_on, screen_after, up_arrow }
 import ./routes { to_saturday, to_the_oven }
 
 test "a reading is told, and is still in the notebook with its time a day later" {
   var player = Player.new()
   screen = player.press("kkp")
   shown = heat.text(player.app.game.shore.heats[player.app.game.place])
-  expect screen.contains("settles at {shown}") and screen.contains("{shown} on Mon 08:20")
+  expect_parts(screen, ["settles at {shown}", "{shown} on Mon 08:20"])
   expect player.press("zyn").contains("Mon 08:20  P15  thermometer {shown}")
 }
 

@@ -6,8 +6,8 @@ import ./routes { bake_overnight, to_saturday, to_the_oven }
 
 test "the week ends with the feast, which counts the stars and names the shore" {
   var player = Player.new()
-  screen = player.press("{to_the_oven}wwwwwwwwwwwbz{to_the_oven}d2" + "zy".repeat(5))
-  for part in ["3 of 30 stars", "★★★", "--seed 1.", "cut it thin"] { expect screen.contains(part) }
+  screen = player.press("{bake_overnight}2" + "zy".repeat(5))
+  expect_parts(screen, ["3 of 30 stars", "★★★", "--seed 1.", "cut it thin"])
   expect player.press("n").contains("cut a loaf")
   _ = player.press("nq")
   expect player.session.has_quit()
@@ -36,7 +36,7 @@ test "the feast reveals the real heat of ground that she never probed" {
 
 test "a loaf that's cut just as the feast begins can still be given" {
   var player = Player.new()
-  _ = player.press("zy".repeat(5) + "{to_the_oven}b" + "w".repeat(10) + "pppppd")
+  _ = player.press("{to_saturday}{to_the_oven}b" + "w".repeat(10) + "pppppd")
   expect player.app.game.now() == clock.last_turn
   expect player.press("1").contains("THE FEAST") and player.app.game.orders.stars() > 0
 }
