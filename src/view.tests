@@ -63,6 +63,13 @@ test "the game stands still while she reads, is asked something or does nothing"
 
 test "she's told why she can't go on" { expect screen_after("j").contains("lava field") }
 
+test "a larger window shows the same words" {
+  keys = each("", "?", "?l")
+  var roomy = Player.new((120, 40))
+  (large, usual) = (roomy.press(keys), screen_after(keys))
+  expect large.words().list() == usual.words().list()
+}
+
 test "a small window says so, and time stands still in it" {
   var player = Player.new((60, 20))
   expect player.press("kz").contains("80 columns") and player.app.game.now() == clock.first_turn

@@ -3,33 +3,6 @@ import extra/term_ui as ui
 import ../help
 import ./player { Player, expect_parts, left_arrow, right_arrow, screen_after }
 
-test "the help fits on the screen, with its recipes" {
-  screen = screen_after("?")
-  expect_parts(screen, ["brown    32-39     19-23", "Press Space"])
-  expect not screen.contains("…") and screen_after("??") == screen_after("")
-}
-
-test "the whole help is on a screen of 80 by 24, and gives the hour that a pot is due" {
-  var roomy = Player.new((120, 40))
-  whole = roomy.press("?")
-  screen = screen_after("?")
-  expect screen.words().list() == whole.words().list()
-  expect screen.contains("A pot must be out of the ground by 18:00")
-}
-
-test "the help's second page explains moving a pot, and all of it fits" {
-  var roomy = Player.new((120, 40))
-  screen = screen_after("?" + each(right_arrow, "l"))
-  expect screen.words().list() == roomy.press("?l").words().list()
-  expect_parts(screen, ["u Lift", "b Bury", "c Cut", "sticky", "two hours", "feast", "add up"])
-}
-
-test "the help's second page has the recipes that go by the pot's own heat" {
-  expect_parts(screen_after("?l"), [
-    "Sweet    14 hours", "Crusty   3 hours", "Soggy    3 hours", "the pot's own heat",
-  ])
-}
-
 // The view keeps to 80 by 24 in any window, so only a page that's drawn alone has room to spare.
 test "no line of the help is wrapped or cut off at 80 by 24" {
   keys = each("?", "?l")
@@ -38,7 +11,15 @@ test "no line of the help is wrapped or cut off at 80 by 24" {
     if keys == "?" { help.show_first_page() } else { help.show_second_page() }
   })
 
-  expect screen_after(keys).starts_with(page.text().trim_end())
+  screen = screen_after(keys)
+  expect screen.starts_with(page.text().trim_end()) and not screen.contains("…")
+}
+
+test "the help's first page has the table of hours, and gives the hour that a pot is due" {
+  expect_parts(screen_after("?"), [
+    "brown    32-39     19-23",
+    "A pot must be out of the ground by 18:00",
+  ])
 }
 
 test "the keys are on the help's first page" {
@@ -48,13 +29,25 @@ test "the keys are on the help's first page" {
   }
 }
 
+test "the help's second page explains moving a pot" {
+  screen = screen_after("?" + each(right_arrow, "l"))
+  expect_parts(screen, ["u Lift", "b Bury", "c Cut", "sticky", "two hours", "feast", "add up"])
+}
+
+test "the help's second page has the recipes that go by the pot's own heat" {
+  expect_parts(screen_after("?l"), [
+    "Sweet    14 hours", "Crusty   3 hours", "Soggy    3 hours", "the pot's own heat",
+  ])
+}
+
 test "each page of the help ends by saying how to go out, and how to turn it" {
   (keys, turn) = each(("?", "→ moving a pot and more recipes"), ("?l", "← recipes and keys"))
   expect screen_after(keys).lines()[23].trim()
     == "Press Space to go out. ? brings the help back.   {turn}"
 }
 
-test "the help turns back to its first page, and Space leaves either page at once" {
+test "the help turns both ways, and Space or ? leaves either page at once" {
+  expect screen_after("?{right_arrow}") == screen_after("?l")
   expect screen_after("?l" + each(left_arrow, "h", " ?")) == screen_after("?")
-  expect screen_after(each("? ", "?l ", "?luc?")) == screen_after("")
+  expect screen_after(each("? ", "??", "?l ", "?luc?")) == screen_after("")
 }
