@@ -1,4 +1,4 @@
-// Cutting a loaf, and filling an order with it in time.
+// Choosing who gets a loaf, and filling an order in time.
 import ./player { Player, expect_parts, screen_after }
 import ./routes { bake_overnight, to_the_hut, to_the_oven }
 
@@ -12,6 +12,15 @@ test "a lifted loaf is cut, and stays on the board until she decides" {
 
 test "a raw loaf isn't offered to anyone" {
   expect not screen_after("kkbd").contains("give it") and screen_after("kkbd1").contains("THE LOAF")
+}
+
+test "the first loaf on shore 1 can go to someone who wanted quite another, for one star" {
+  var player = Player.new()
+  screen = player.press("{to_the_oven}p" + "w".repeat(10) + "bsz{to_the_oven}d")
+  expect screen.lines()[0].trim() == "THE LOAF FROM R12: brown, crusty"
+  expect_parts(screen, ["13h30 in the ground", "Baking: 576 "])
+  expect screen.lines()[22].trim() == "5  give it to Dagný dark sweet    Thu  ★☆☆"
+  expect player.press("5").contains("★☆☆ Dagný takes it politely, and reaches for a lot of butter.")
 }
 
 test "a loaf that's baked overnight fills an order" {

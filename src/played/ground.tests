@@ -83,7 +83,13 @@ test "lifting a pot takes its stone away" {
 }
 
 test "she isn't told to mark a pot that's under a stone already" {
-  expect not screen_after("ksb").contains("Mark it with s")
+  screen = screen_after("ksb")
+  expect not screen.contains("Mark it with s")
+  expect_parts(screen, [
+    "Mon 08:20",
+    "You lower the pot, and set your stone back over it.",
+    "▲ P16 down 0h00",
+  ])
 }
 
 test "the forecast warns of the flood that hides a stone on the beach" {

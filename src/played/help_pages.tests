@@ -1,7 +1,7 @@
 // What the help's pages show, and the keys that turn and close them.
 import extra/term_ui as ui
 import ../help
-import ./player { Player, expect_parts, left_arrow, right_arrow, screen_after }
+import ./player { Player, enter, escape, expect_parts, left_arrow, right_arrow, screen_after }
 
 // The view keeps to 80 by 24 in any window, so only a page that's drawn alone has room to spare.
 test "no line of the help is wrapped or cut off at 80 by 24" {
@@ -50,4 +50,15 @@ test "the help turns both ways, and Space or ? leaves either page at once" {
   expect screen_after("?{right_arrow}") == screen_after("?l")
   expect screen_after("?l" + each(left_arrow, "h", " ?")) == screen_after("?")
   expect screen_after(each("? ", "??", "?l ", "?luc?")) == screen_after("")
+}
+
+test "the help's pages don't wrap around" {
+  var player = Player.new()
+  expect player.press("?ll").starts_with("MOVING A POT")
+  expect player.press("hh").starts_with("BREAD IN THE GROUND")
+}
+
+test "Enter, Esc and q each close either page of the help, and she isn't asked whether to quit" {
+  screen = screen_after(each("?", "?l") + each(enter, escape, "q"))
+  expect screen == screen_after("") and screen.contains("Mon 08:00")
 }

@@ -1,6 +1,8 @@
 // What the notebook's page shows, and writing and scrolling in it.
 import ../heat
-import ./player { Player, expect_parts, line_under_the_map, notes_on, screen_after, up_arrow }
+import ./player {
+  Player, enter, escape, expect_parts, line_under_the_map, notes_on, screen_after, up_arrow,
+}
 import ./routes { to_saturday, to_the_oven }
 
 test "a reading is told, and is still in the notebook with its time a day later" {
@@ -94,3 +96,10 @@ test "the widest lines fit beside the scroll bar, and each arrow scrolls by one 
     == "Mon 08:50  S12  thermometer 117.9°, 09:00 117.9°, 09:10 117.9°, 09:20 117.9°   ┃"
   expect notes_on(player.press("nn")) == opened
 }
+
+test "Esc and q each close the notebook, and she isn't asked whether to quit" {
+  screen = screen_after("n" + each(escape, "q"))
+  expect screen == screen_after("") and screen.contains("Mon 08:00")
+}
+
+test "Enter doesn't close the notebook" { expect screen_after("n{enter}").starts_with("NOTEBOOK") }

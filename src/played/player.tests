@@ -4,6 +4,8 @@ import ../app { App }
 import ../map
 import ../view
 
+pub const enter = "\r"
+pub const escape = "\x1b"
 pub const up_arrow = "\x1b[A"
 pub const down_arrow = "\x1b[B"
 pub const right_arrow = "\x1b[C"

@@ -1,7 +1,7 @@
 // The end of the week: the last loaves, and the feast.
 import ../clock
 import ../grid
-import ./player { Player, expect_parts, screen_after }
+import ./player { Player, expect_parts, notes_on, screen_after }
 import ./routes { bake_overnight, to_saturday, to_the_oven }
 
 test "the week ends with the feast, which counts the stars and names the shore" {
@@ -11,6 +11,22 @@ test "the week ends with the feast, which counts the stars and names the shore" 
   expect player.press("n").contains("cut a loaf")
   _ = player.press("nq")
   expect player.session.has_quit()
+}
+
+test "a week that she sleeps through ends with no stars, and a notebook that she can't write in" {
+  var player = Player.new()
+  feast = player.press("{to_saturday}zy")
+  expect_parts(feast, [
+    "THE FEAST   0 of 30 stars",
+    "There's dried fish at the feast, and nothing to put the butter on.",
+  ])
+  expect feast.lines()[2].trim_end().ends_with(" Freyr golden        ☆☆☆")
+
+  notebook = player.press("n")
+  expect notes_on(notebook) == ["Its pages are still blank."]
+  expect notebook.lines()[23].trim() == "↑↓ scroll  n close"
+  expect player.press("w") == notebook
+  expect player.press("q") == feast and not player.session.has_quit()
 }
 
 test "the stars that she earns are shown at once, and beside their customer at the feast" {
@@ -25,7 +41,7 @@ test "the stars that she earns are shown at once, and beside their customer at t
 
 test "the feast reveals the real heat of ground that she never probed" {
   var player = Player.new()
-  lines = player.press("zy".repeat(6)).lines()
+  lines = player.press("{to_saturday}zy").lines()
   for place, ground in player.app.game.shore.heats {
     if 60_000 <= ground < 100_000 {
       (row, left) = (lines[2 + grid.row_of(place)].char_list(), 3 + 2 * grid.column_of(place))
