@@ -80,9 +80,8 @@ fn tell(outcome: Outcome, game: Game) -> Text {
     :refilled => "You fill your empty pots with rye dough."
     :buried if game.stones.has(game.place) => "You lower the pot, and set your stone back over it."
     :buried => "You lower the pot, and shovel the ground back over it. Mark it with s."
-    :lifted | :cut => ""
-    :unearthed(straw) =>
-      "You lift the pot, and try the loaf with a straw. It comes out {straw.name}."
+    :dug_up | :cut => ""
+    :lifted(straw) => "You lift the pot, and try the loaf with a straw. It comes out {straw.name}."
     :gave(order, stars) => "{orders.stars_text(stars)} {order.customer} {thanks(stars)}"
     :kept(loaf) if loaf.is_edible() => "You eat it warm, standing in the steam."
     :kept(_) => "The ravens will have it, if they're hungry enough."

@@ -126,9 +126,9 @@ fn draw_chart(edit frame: Frame, pot: Pot) {
     }
   }
 
-  lifted = clock.stamp(pot.latest.until())
+  ended = clock.stamp(pot.latest.until())
   frame.put(left, chart_rows, clock.stamp(pot.first_buried_at()), paint.faint)
-  frame.put(left + chart_columns - lifted.size, chart_rows, lifted, paint.faint)
+  frame.put(left + chart_columns - ended.size, chart_rows, ended, paint.faint)
 }
 
 // A short bake is stretched across the chart, and a long one is averaged.

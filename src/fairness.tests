@@ -7,7 +7,7 @@ import ./heat { Heat, degree }
 import ./loaf { Loaf }
 import ./orders { Order }
 
-type Plan { place: Place, bury: Turn, lift: Turn }
+type Plan { place: Place, bury: Turn, dig: Turn }
 
 // Returns the week's temperatures, from `first_turn` on, of each place that's ever an oven.
 fn foresee(game: Game) -> List<(Place, List<Heat>)> {
@@ -61,7 +61,7 @@ fn earns_three_stars(start: Game, index: Int, plan: Plan) -> Bool {
   {
     go(edit game, plan.place, plan.bury)
     _ = game.act(:bury)
-    go(edit game, plan.place, plan.lift)
+    go(edit game, plan.place, plan.dig)
     _ = game.act(:dig)
     game.act(:give(index)) is :gave(_, 3)
   } catch _ {
@@ -75,9 +75,9 @@ fn likely_plans(order: Order, ovens: [(Place, List<Heat>)], hours_of_day: [Int])
   hours = working_hours(order, hours_of_day)
   for (place, temperatures) in ovens {
     for position, bury in hours {
-      for lift in hours[position + 1..] {
-        foreseen = Loaf.of(temperatures[bury - first_turn..lift - first_turn])
-        if order.wish.stars_for(foreseen) == 3 { plans.push(Plan { place, bury, lift }) }
+      for dig in hours[position + 1..] {
+        foreseen = Loaf.of(temperatures[bury - first_turn..dig - first_turn])
+        if order.wish.stars_for(foreseen) == 3 { plans.push(Plan { place, bury, dig }) }
       }
     }
   }
@@ -118,14 +118,14 @@ test "on the tightest shores that have been found, she has to pick her hour" {
 fn fit_together(a: Plan, b: Plan) -> Bool {
   steps = (grid.column_of(a.place) - grid.column_of(b.place)).abs()
     + (grid.row_of(a.place) - grid.row_of(b.place)).abs()
-  gaps = [a.bury - b.bury, a.bury - b.lift, a.lift - b.bury, a.lift - b.lift]
-  gaps.all(gap => gap.abs() >= steps + 3) and (steps > 0 or a.lift < b.bury or b.lift < a.bury)
+  gaps = [a.bury - b.bury, a.bury - b.dig, a.dig - b.bury, a.dig - b.dig]
+  gaps.all(gap => gap.abs() >= steps + 3) and (steps > 0 or a.dig < b.bury or b.dig < a.bury)
 }
 
 // Plays one plan for each of the first orders, all in one game. Returns 0 if anything is refused.
 fn stars_in_one_week(start: Game, plans: [Plan]) -> Int {
   var game = copy start, visits = List<(Turn, Int)>()
-  for index, plan in plans { visits.extend([(plan.bury, index), (plan.lift, index)]) }
+  for index, plan in plans { visits.extend([(plan.bury, index), (plan.dig, index)]) }
   {
     for (turn, index) in visits.sorted() {
       go(edit game, plans[index].place, turn)
@@ -162,7 +162,7 @@ test "all 30 stars can be earned in one week" {
   game = Game.new(u32(each(0..8)))
   ovens = foresee(game)
   choices = game.orders.all.map(order => {
-    likely_plans(order, ovens, every_hour).sorted_by(plan => plan.lift)
+    likely_plans(order, ovens, every_hour).sorted_by(plan => plan.dig)
   })
 
   var plans = List<Plan>()

@@ -20,12 +20,14 @@ const turns_to_fill = 1
 
 pub const pot_count = 4
 
+// She can take a pot out of the ground in two ways. `dig` digs it up and cuts its loaf at once, and
+// `lift` leaves it uncut in her hands.
 pub type Action =
   | walk(Direction)
   | probe
   | bury
   | dig
-  | unearth
+  | lift
   | cut
   | mark
   | give(order: Int)
@@ -40,8 +42,8 @@ pub type Outcome =
   | refilled
   | probed(Heat)
   | buried
-  | lifted
-  | unearthed(Straw)
+  | dug_up
+  | lifted(Straw)
   | cut
   | opened_pit
   | filled_pit
@@ -159,7 +161,7 @@ pub fn Game.act(edit self, action: Action) -> Outcome {
 
   // A pit opens or closes only under her spade. Digging opens one in whole ground that has no pot,
   // and any other spadework leaves the ground whole.
-  spec uses_spade = succeeds and action is :dig | :unearth | :bury
+  spec uses_spade = succeeds and action is :dig | :lift | :bury
   claim every place: Place {
     @shore.pits.has(place)
       == if uses_spade and place == old @place {
@@ -193,10 +195,10 @@ pub fn Game.act(edit self, action: Action) -> Outcome {
   // A pot stays where it was buried, unless she digs there. Then it's on the board, or uncut.
   claim every pot in old @shore.pots {
     (any kept in @shore.pots { is_same_pot(pot, kept) })
-      or (action is :dig | :unearth
+      or (action is :dig | :lift
         and pot.latest.place == @place
-        and @dug_up_by(action) is some(lifted)
-        and is_same_pot(pot, lifted))
+        and @taken_out_by(action) is some(taken)
+        and is_same_pot(pot, taken))
   }
 
   // Only burying adds a pot. It's under her feet, and its new record starts once it's covered.
@@ -216,18 +218,18 @@ pub fn Game.act(edit self, action: Action) -> Outcome {
       or (action is :bury and pot.latest.place == @place)
   }
 
-  // Digging over a pot always lifts it, and its record runs until it's out.
-  spec lifts = succeeds and action is :dig | :unearth and (old self).is_on_a_pot()
-  claim if lifts {
-    @dug_up_by(action) is some(pot)
+  // Digging over a pot always takes it out, and its record runs until it's out.
+  spec takes_out = succeeds and action is :dig | :lift and (old self).is_on_a_pot()
+  claim if takes_out {
+    @taken_out_by(action) is some(pot)
       and pot.latest.place == @place
       and pot.latest.until() == @shore.now
       and not @is_on_a_pot()
   }
 
   // She's told what the straw shows, and nothing happens to the pot while she carries it.
-  claim if succeeds and action is :unearth {
-    @uncut is some(pot) and result == :unearthed(straw_from(pot))
+  claim if succeeds and action is :lift {
+    @uncut is some(pot) and result == :lifted(straw_from(pot))
   } else if succeeds and action is :cut | :bury {
     @uncut is none
   } else {
@@ -235,7 +237,7 @@ pub fn Game.act(edit self, action: Action) -> Outcome {
   }
 
   // A loaf that's cut stays on the board until it's used, just once.
-  spec cuts = (lifts and action is :dig) or (succeeds and action is :cut)
+  spec cuts = (takes_out and action is :dig) or (succeeds and action is :cut)
   claim if cuts {
     @on_board is not none and if action is :cut { @on_board == old @uncut }
   } else if succeeds and action is :give(_) | :keep {
@@ -251,13 +253,13 @@ pub fn Game.act(edit self, action: Action) -> Outcome {
     @empty_pots == old @empty_pots + if cuts { 1 } else { 0 }
   }
 
-  // A stone stands until she tips it over, or lifts the pot under it.
+  // A stone stands until she tips it over, or takes out the pot under it.
   claim every place: Place {
     @stones.has(place)
       == if succeeds and action is :mark and place == @place {
         not (old @stones).has(place)
       } else {
-        (old @stones).has(place) and not (lifts and place == @place)
+        (old @stones).has(place) and not (takes_out and place == @place)
       }
   }
 
@@ -303,7 +305,7 @@ pub fn Game.act(edit self, action: Action) -> Outcome {
     :probe => @probe()
     :bury => @bury()
     :dig => @dig()
-    :unearth => @unearth()
+    :lift => @lift()
     :cut => @cut()
     :mark => @mark()
     :give(index) => @give(index)
@@ -331,7 +333,7 @@ pub fn no_action_loses_a_loaf(edit game: Game, action: Action) {
 
 fn Game.needs_daylight(self, action: Action) -> Bool {
   match action {
-    :walk(_) | :probe | :bury | :unearth | :wait => true
+    :walk(_) | :probe | :bury | :lift | :wait => true
     :dig => @shore.has_pot(@place) or not @shore.pits.has(@place)
     :cut | :mark | :sleep | :give(_) | :keep | :write(_) => false
   }
@@ -388,16 +390,16 @@ fn Game.bury(edit self) -> Outcome {
   :buried
 }
 
-// The spade lifts a pot if there's one here. Otherwise it opens a pit, or fills one.
+// The spade digs up a pot if there's one here. Otherwise it opens a pit, or fills one.
 fn Game.dig(edit self) -> Outcome {
   proved require @on_board is none
 
   if @shore.has_pot(@place) {
-    @uncover()
-    pot = @shore.lift(@place)
+    @dig_down_to_pot()
+    pot = @shore.take_out_pot(@place)
     @empty_pots += 1
     @put_on_board(pot)
-    return :lifted
+    return :dug_up
   }
 
   if @shore.pits.has(@place) {
@@ -413,22 +415,22 @@ fn Game.dig(edit self) -> Outcome {
   :opened_pit
 }
 
-fn Game.unearth(edit self) -> Outcome {
+fn Game.lift(edit self) -> Outcome {
   proved require @on_board is none
 
   if @uncut is not none { fail Refusal.has_uncut_pot }
   if not @shore.has_pot(@place) { fail Refusal.no_pot_here }
-  @uncover()
-  pot = @shore.lift(@place)
+  @dig_down_to_pot()
+  pot = @shore.take_out_pot(@place)
   @uncut = pot
   straw = Loaf.of(pot.temperatures()).straw()
-  @note(:unearthed(pot.turns_buried(), straw))
-  :unearthed(straw)
+  @note(:lifted(pot.turns_buried(), straw))
+  :lifted(straw)
 }
 
-// The spadework of lifting a pot. It works under water too, so that a flood can spoil a loaf but
-// never take its pot.
-fn Game.uncover(edit self) {
+// The spadework that `dig` and `lift` share. It works under water too, so that a flood can spoil a
+// loaf but never take its pot.
+fn Game.dig_down_to_pot(edit self) {
   proved require @on_board is none, @shore.has_pot(@place)
 
   turns = @slowed_by_water(@place, turns_to_dig)

@@ -54,7 +54,7 @@ test "a job that's begun before dark is finished, and its loaf is dealt with" {
   var game = Game.new(1)
   play(edit game, [:walk(:north), :bury, :sleep] + List.filled(13, Action.wait))
   play(edit game, List.filled(5, Action.probe) + [:walk(:north)])
-  expect game.act(:dig) == :lifted and game.stamp() == "Tue 21:05"
+  expect game.act(:dig) == :dug_up and game.stamp() == "Tue 21:05"
   expect game.act(:sleep) fails :hands_full
   expect game.act(:mark) fails :hands_full
   play(edit game, [:write("late"), :keep])
@@ -62,7 +62,7 @@ test "a job that's begun before dark is finished, and its loaf is dealt with" {
   expect game.act(:mark) == :set_stone and game.act(:mark) == :took_stone
 }
 
-test "after dark she can't lift a pot, even one that she buried in a pit" {
+test "after dark she can't dig up a pot, even one that she buried in a pit" {
   var game = Game.new(1)
   play(edit game, [:walk(:north), :dig, :walk(:south)] + List.filled(12, Action.wait))
   play(edit game, List.filled(5, Action.probe) + [:walk(:north), :bury])
@@ -86,7 +86,7 @@ fn Game.go_to_the_water(edit self) {
   expect play(edit self, List.filled(grid.rows, Action.walk(:north))) fails :deep_water
 }
 
-test "a lifted pot has the ground's heat from every turn, night and digging included" {
+test "a pot that's dug up has the ground's heat from every turn, night and digging included" {
   var game = Game.new(1)
   play(edit game, [:walk(:north), :walk(:north), :bury])
   place = game.place
@@ -100,7 +100,7 @@ test "a lifted pot has the ground's heat from every turn, night and digging incl
   }
 
   play(edit game, [:sleep, :walk(:north), :walk(:north)])
-  expect game.act(:dig) == :lifted
+  expect game.act(:dig) == :dug_up
   expect game.on_board
     == Pot { latest: Burial { place, buried_at: clock.at(0, 8) + 5, temperatures: seen } }
   expect game.shore.pots.is_empty() and game.shore.pits.is_empty()
@@ -162,13 +162,13 @@ test "nothing that she does without the spade opens a pit, fills one or changes 
   expect game.shore.pits == left_alone.pits and game.shore.heats == left_alone.heats
 }
 
-test "a pot can be lifted from under the flood, but not buried there" {
+test "a pot can be dug up from under the flood, but not buried there" {
   var game = Game.new(1)
   game.go_to_the_water()
   play(edit game, [:bury, :sleep, :sleep])
   game.go_to_the_water()
   expect game.shore.surface(game.place) == :flood
-  expect game.act(:dig) == :lifted
+  expect game.act(:dig) == :dug_up
   expect game.act(:keep) is :kept(cut) and cut.is_soggy
   expect game.act(:bury) fails :flooded
   expect game.act(:dig) fails :flooded
@@ -180,7 +180,7 @@ fn Game.minutes_taken(edit self, action: Action) -> Int {
   5 * (@now() - before)
 }
 
-test "floodwater doubles the time to step into it, and to lift a pot from it" {
+test "floodwater doubles the time to step into it, and to dig up a pot from it" {
   var game = Game.new(1)
   game.go_to_the_water()
   play(edit game, [:bury, :walk(:south)])
@@ -214,7 +214,7 @@ test "a pot that's buried anywhere can be fetched on any later day" (
   expect game.on_board is some(pot) and pot.first_buried_at() + pot.turns_buried() == game.now()
 }
 
-test "unearthing a pot and cutting it comes to the same as digging it up, even under water" {
+test "lifting a pot and cutting it comes to the same as digging it up, even under water" {
   var dug = Game.new(1)
   dug.go_to_the_water()
   play(edit dug, [:bury, :mark, :wait])
@@ -226,34 +226,34 @@ test "unearthing a pot and cutting it comes to the same as digging it up, even u
 
   var tried = copy dug
   play(edit dug, [:dig])
-  play(edit tried, [:unearth])
+  play(edit tried, [:lift])
   expect tried.stones.is_empty() and tried.shore.pits.is_empty() and tried.on_board is none
   play(edit tried, [:cut])
   expect tried.now() == dug.now() and tried.shore.heats == dug.shore.heats
   expect tried.on_board == dug.on_board and (tried.full_pots, tried.empty_pots) == (3, 1)
 }
 
-test "she's told why she can't unearth or cut a pot" {
+test "she's told why she can't lift or cut a pot" {
   var game = Game.new(1)
   expect game.act(:cut) fails :no_uncut_pot
-  expect game.act(:unearth) fails :no_pot_here
-  play(edit game, [:walk(:north), :bury, :walk(:north), :bury, :unearth, :walk(:south)])
-  expect game.act(:unearth) fails :has_uncut_pot
+  expect game.act(:lift) fails :no_pot_here
+  play(edit game, [:walk(:north), :bury, :walk(:north), :bury, :lift, :walk(:south)])
+  expect game.act(:lift) fails :has_uncut_pot
   play(edit game, [:dig])
   expect game.act(:cut) fails :hands_full
 }
 
-test "after dark she can cut a pot, but not unearth one" {
+test "after dark she can cut a pot, but not lift one" {
   var game = Game.new(1)
-  play(edit game, [:walk(:north), :bury, :walk(:north), :bury, :unearth, :walk(:south)])
+  play(edit game, [:walk(:north), :bury, :walk(:north), :bury, :lift, :walk(:south)])
   play(edit game, List.filled(13, Action.wait) + [:cut, :keep])
   expect game.stamp() == "Mon 21:00"
-  expect game.act(:unearth) fails :dark
+  expect game.act(:lift) fails :dark
 }
 
 test "the hut leaves an uncut pot alone, and fills it as soon as it's cut there" {
   var game = Game.new(1)
-  play(edit game, [:walk(:north), :bury, :unearth])
+  play(edit game, [:walk(:north), :bury, :lift])
   lifted = copy game.uncut
   play(edit game, [each(Action.walk(:south), :sleep)])
   expect game.uncut == lifted and (game.full_pots, game.empty_pots) == (3, 0)
@@ -264,11 +264,11 @@ test "the hut leaves an uncut pot alone, and fills it as soon as it's cut there"
 test "burying a pot again needs the usual ground, but no dough" {
   var game = Game.new(1)
   for _ in 0..4 { play(edit game, [:walk(:north), :bury]) }
-  play(edit game, [:unearth, :walk(:south)])
+  play(edit game, [:lift, :walk(:south)])
   expect game.act(:bury) fails :occupied
   play(edit game, [:walk(:east), :dig])
   expect game.minutes_taken(:bury) == 5 and (game.full_pots, game.shore.pots.size) == (0, 4)
-  play(edit game, [:unearth, :walk(:west)] + List.filled(3, Action.walk(:south)))
+  play(edit game, [:lift, :walk(:west)] + List.filled(3, Action.walk(:south)))
   expect game.act(:bury) fails :hut_floor
 }
 
@@ -276,14 +276,14 @@ test "each lift starts the two hours anew" {
   var game = Game.new(1)
   play(edit game, [:walk(:north), :bury])
   two_hours = List.filled(12, Action.probe)
-  for _ in 0..3 { play(edit game, [Action.unearth] + two_hours + [:bury]) }
-  play(edit game, [Action.unearth] + two_hours + [:walk(:north)])
+  for _ in 0..3 { play(edit game, [Action.lift] + two_hours + [:bury]) }
+  play(edit game, [Action.lift] + two_hours + [:walk(:north)])
   expect game.act(:bury) fails :has_set
 }
 
 test "the feast waits for an uncut pot, and she can do nothing but cut it" {
   var game = Game.new(1)
-  play(edit game, [:walk(:north), :bury, :unearth] + List.filled(6, Action.sleep))
+  play(edit game, [:walk(:north), :bury, :lift] + List.filled(6, Action.sleep))
   expect game.stamp() == "Sat 18:00" and not game.is_over()
   expect game.act(each(Action.wait, :sleep, :dig, :mark, :bury)) fails :no_time
   play(edit game, [:cut, :keep])

@@ -57,7 +57,7 @@ spec fn Game.minutes_for(self, action: Action) -> Int {
     :bury => if @shore.pits.has(@place) { 5 } else { 15 }
     :dig if @is_on_a_pot() => if is_wading { 20 } else { 10 }
     :dig => if @shore.pits.has(@place) { 5 } else { 10 }
-    :unearth => if is_wading { 20 } else { 10 }
+    :lift => if is_wading { 20 } else { 10 }
     :cut | :mark | :give(_) | :keep | :write(_) => 0
     :wait => 60 - @minute() % 60
     :sleep => min(minute_of(@today() + 1, 7), feast_minute()) - @minute()
@@ -97,7 +97,7 @@ spec fn Game.allows(self, action: Action) -> Bool {
     :dig if @is_on_a_pot() => can_work
     :dig if @shore.pits.has(@place) => @on_board is none
     :dig => can_work and can_break_ground
-    :unearth => can_work and @is_on_a_pot() and @uncut is none
+    :lift => can_work and @is_on_a_pot() and @uncut is none
     :cut => @on_board is none and @uncut is not none
     :mark => @on_board is none and (is_outdoors or @stones.has(@place))
     :give(index) => @on_board is some(pot)
@@ -111,9 +111,9 @@ spec fn Game.allows(self, action: Action) -> Bool {
   }
 }
 
-// Where a pot should be, now that this action has lifted it.
-spec fn Game.dug_up_by(self, action: Action) -> Pot? {
-  if action is :unearth { @uncut } else { @on_board }
+// Where a pot should be, now that this action has taken it out.
+spec fn Game.taken_out_by(self, action: Action) -> Pot? {
+  if action is :lift { @uncut } else { @on_board }
 }
 
 spec fn straw_from(pot: Pot) -> Straw {
@@ -126,7 +126,7 @@ spec fn Game.note_after(self, action: Action, had_uncut_pot: Bool) -> Note? {
   match action {
     :probe => Note.reading(@shore.heats[@place])
     :bury => if had_uncut_pot { Note.buried_again } else { Note.buried }
-    :unearth if @uncut is some(pot) => Note.unearthed(pot.temperatures().size, straw_from(pot))
+    :lift if @uncut is some(pot) => Note.lifted(pot.temperatures().size, straw_from(pot))
     :dig | :cut if @on_board is some(pot) =>
       Note.cut(pot.temperatures().size, Loaf.of(pot.temperatures()))
     :write(words) => Note.remark(words)

@@ -92,7 +92,7 @@ fn recipe_on_the_page(crumb: Crumb, column: Int) -> Recipe {
   Recipe { crumb, degrees, shortest: hours[0], longest: hours[1] }
 }
 
-// `pause` is the turns from lifting the old pot until she starts to dig for the new one.
+// `pause` is the turns from taking out the old pot until she starts to dig for the new one.
 type Hole = fresh | emptied(pause: Int)
 
 // She may bury again at once, or after another probe, or after an hour's walk for more dough.
@@ -124,7 +124,7 @@ test "felt_in agrees with the game however she digs, while the air is steady fro
     (:fresh, [:bury]),
     (:fresh, [:dig, :bury]),
     (:emptied(0), [:dig, :keep, :bury]),
-    (:emptied(0), [:unearth, :cut, :keep, :bury]),
+    (:emptied(0), [:lift, :cut, :keep, :bury]),
     (:emptied(0), [:dig, :keep, :dig, :bury]),
     (:emptied(2), [:dig, :keep, :probe, :bury]),
   )
@@ -138,7 +138,7 @@ test "felt_in agrees with the game however she digs, while the air is steady fro
   expected = felt_in(ground, game.shore.heats[game.place], hole, hours: 5)
 
   play(edit game, spadework)
-  for _ in 0..29 { _ = game.act(:probe) }  // With the lifting, that's five hours.
+  for _ in 0..29 { _ = game.act(:probe) }  // With the digging, that's five hours.
   _ = game.act(:dig)
   expect game.on_board is some(pot) and pot.temperatures() == expected
 }
@@ -208,7 +208,7 @@ test "after rain or digging, an oven goes on warming for about as long as the he
   wait = hours * clock.turns_per_hour
   settled: Heat = each(75, 85, 95, 105) * degree
 
-  // These are a shower, a long downpour, lifting a pot, and a pit that's left open overnight.
+  // These are a shower, a long downpour, digging up a pot, and a pit that's left open overnight.
   (rain, digging, turns) = each((44, 0, 48), (110, 0, 168), (0, 300, 2), (0, 300, 120))
   var is_any_slow = false
   for ground in steady_grounds(settled).filter(ground => ground.rain == 0) {

@@ -17,7 +17,7 @@ type Model { shore: Shore, loaves: List<Dough> = [] }
 // `game` is as the action has left it.
 fn Model.follow(edit self, action: Action, game: Game) {
   began = @shore.now
-  if action is :bury | :dig | :unearth { @shore.open_pit(game.place) }
+  if action is :bury | :dig | :lift { @shore.open_pit(game.place) }
   while @shore.now < game.now() {
     @shore.pass_turn()
     for edit dough in @loaves {
@@ -36,7 +36,7 @@ fn Model.follow(edit self, action: Action, game: Game) {
         expect 5 * (began - since) <= 120
         (dough.whereabouts, dough.burials) = (:down(game.place), dough.burials + 1)
       }
-      (:unearth, :down(place)) if place == game.place => dough.whereabouts = :carried(game.now())
+      (:lift, :down(place)) if place == game.place => dough.whereabouts = :carried(game.now())
       (:dig, :down(place)) if place == game.place => dough.whereabouts = :on_board
       (:cut, :carried(_)) => dough.whereabouts = :on_board
       else => {}
@@ -63,21 +63,13 @@ fn loaves_in(game: Game) -> List<Dough> {
 // She keeps to the three places north of the hut, so that she often comes on her own pots.
 fn next_action(game: Game, edit rng: random.Rng) -> Action {
   is_far = grid.distance(game.place, game.shore.land.hut) == 3
-  jobs: List<Action> = [:walk(if is_far { :south } else { :north }), :walk(:south), :bury, :unearth]
+  jobs: List<Action> = [:walk(if is_far { :south } else { :north }), :walk(:south), :bury, :lift]
   rarer: List<Action> = [:dig, :cut, :keep, :probe, if game.is_dark() { :sleep } else { :wait }]
   if rng.below(3) == 0 { rarer[rng.below(rarer.size)] } else { jobs[rng.below(jobs.size)] }
 }
 
 // Chance alone doesn't always move a pot twice.
-const opening: List<Action> = [
-  :walk(:north),
-  :bury,
-  :unearth,
-  :walk(:north),
-  :bury,
-  :unearth,
-  :bury,
-]
+const opening: List<Action> = [:walk(:north), :bury, :lift, :walk(:north), :bury, :lift, :bury]
 
 fn play_beside_the_model(seed: u32) {
   var game = Game.new(seed), rng = random.new(seed), most_burials = 0

@@ -10,7 +10,7 @@ pub type Note =
   | reading(Heat)
   | buried
   | buried_again
-  | unearthed(turns_buried: Int, Straw)
+  | lifted(turns_buried: Int, Straw)
   | cut(turns_buried: Int, Loaf)
   | remark(Text)
 
@@ -114,7 +114,7 @@ pub fn Entry.line(self) -> Text {
     :reading(found) => "thermometer {heat.text(found)}"
     :buried => "buried a pot"
     :buried_again => "buried a pot again"
-    :unearthed(turns, straw) => "lifted a pot after {clock.span(turns)}: {straw.name}"
+    :lifted(turns, straw) => "lifted a pot after {clock.span(turns)}: {straw.name}"
     :cut(turns, loaf) => "cut a loaf after {clock.span(turns)}: {loaf.summary()}"
     :remark(words) => "“{words}”"
   }

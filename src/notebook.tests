@@ -27,7 +27,7 @@ fn modeled_page(entries: [Entry]) -> List<Text> {
 const other_notes: List<Note> = [
   :buried,
   :buried_again,
-  :unearthed(1, :wet),
+  :lifted(1, :wet),
   :cut(1, Loaf.of([90_000])),
   :remark("thermometer 90.0°"),
 ]

@@ -5,13 +5,13 @@ import ./heat { Heat }
 
 const most_turns_out = 2 * turns_per_hour
 
-// `temperatures` has one for each turn since the pot was covered, until it's lifted.
+// `temperatures` has one for each turn since the pot was covered, until it's taken out.
 pub data Burial { place: Place, buried_at: Turn, temperatures: List<Heat> = [] }
 
 // `earlier` has the oldest first.
 pub data Pot { earlier: List<Burial> = [], latest: Burial }
 
-// That's the turn when the pot was lifted, or the present one if it's still down.
+// That's the turn when the pot was taken out, or the present one if it's still down.
 pub fn Burial.until(self) -> Int { @buried_at + @temperatures.size }
 
 pub fn Pot.first_buried_at(self) -> Turn { @earlier.first()?.buried_at else @latest.buried_at }

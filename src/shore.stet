@@ -254,7 +254,7 @@ pub fn Shore.bury(edit self, place: Place, take earlier: List<Burial> = []) {
   @pots.push(Pot { earlier, latest: Burial { place, buried_at: @now } })
 }
 
-pub fn Shore.lift(edit self, place: Place) -> Pot {
+pub fn Shore.take_out_pot(edit self, place: Place) -> Pot {
   index = @pots.find_where(pot => pot.latest.place == place) else panic("there's no pot there")
   @pots.remove(index)
 }

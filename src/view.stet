@@ -33,7 +33,7 @@ const action_keys: List<(Key, Action)> = [
   (:char('p'), :probe),
   (:char('b'), :bury),
   (:char('d'), :dig),
-  (:char('u'), :unearth),
+  (:char('u'), :lift),
   (:char('c'), :cut),
   (:char('s'), :mark),
   (:char('w'), :wait),

@@ -5,7 +5,7 @@ import ./routes { bake_overnight, to_the_hut, to_the_oven }
 // From the hut on Monday: she buries a pot at R12 on Tuesday, and waits there until 17:00.
 const an_hour_before_due: Text = "zy{to_the_oven}bs" + "w".repeat(10)
 
-test "a lifted loaf is cut, and stays on the board until she decides" {
+test "a loaf that's dug up is cut, and stays on the board until she decides" {
   expect screen_after("kkbdkz").contains("THE LOAF FROM P15: raw")
   expect screen_after("kkbdkzx").contains("Mon 08:35") and screen_after("kkbdx").contains("ravens")
 }

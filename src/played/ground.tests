@@ -75,7 +75,7 @@ test "the map shows a stone, but never the pot under it" {
   expect not screen_after("kkbssk").contains("▲")
 }
 
-test "lifting a pot takes its stone away" {
+test "digging up a pot takes its stone away" {
   var player = Player.new()
   expect player.press("kkbs").contains(", marked")
   _ = player.press("d")
