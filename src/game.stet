@@ -69,7 +69,7 @@ pub table Refusal | message: Str {
   has_uncut_pot   | "You're carrying an uncut pot already. Bury it or cut it first."
   no_uncut_pot    | "You aren't carrying an uncut pot."
   has_set         | "That loaf has set, and can't be buried again. Cut it first, with c."
-  hands_full      | "Decide what to do with the loaf first."
+  loaf_on_board   | "Decide what to do with the loaf first."
   no_loaf         | "You have no loaf."
   not_open        | "Nobody is waiting for that order."
   inedible        | "Nobody would thank you for that loaf."
@@ -184,7 +184,7 @@ pub fn Game.act(edit self, action: Action) -> Outcome {
         == Entry { turn: @shore.now, place: @place, note: :reading(@shore.heats[@place]) }
   }
 
-  // The notebook gets one true line for each probe, burial, straw, loaf or remark, and no others.
+  // The notebook gets one true entry for each probe, burial, straw, loaf or remark, and no others.
   claim @notebook.entries
     == if succeeds and @note_after(action, had_uncut_pot: old @uncut is not none) is some(note) {
       old @notebook.entries + [Entry { turn: @shore.now, place: @place, note }]
@@ -294,7 +294,7 @@ pub fn Game.act(edit self, action: Action) -> Outcome {
 
   if @is_over() { fail Refusal.week_is_over }
   if @on_board is not none and action is not :give(_) | :keep | :write(_) {
-    fail Refusal.hands_full
+    fail Refusal.loaf_on_board
   }
 
   if @must_cut() and action is not :cut { fail Refusal.no_time }

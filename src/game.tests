@@ -55,8 +55,8 @@ test "a job that's begun before dark is finished, and its loaf is dealt with" {
   play(edit game, [:walk(:north), :bury, :sleep] + List.filled(13, Action.wait))
   play(edit game, List.filled(5, Action.probe) + [:walk(:north)])
   expect game.act(:dig) == :dug_up and game.stamp() == "Tue 21:05"
-  expect game.act(:sleep) fails :hands_full
-  expect game.act(:mark) fails :hands_full
+  expect game.act(:sleep) fails :loaf_on_board
+  expect game.act(:mark) fails :loaf_on_board
   play(edit game, [:write("late"), :keep])
   expect game.act(each(Action.walk(:north), :probe, :bury, :dig, :wait)) fails :dark
   expect game.act(:mark) == :set_stone and game.act(:mark) == :took_stone
@@ -112,7 +112,7 @@ test "she has four pots, one to a hole, and fills them again at the hut" {
   for _ in 0..4 { play(edit game, [:walk(:north), :bury]) }
   expect game.act(:bury) fails :occupied
   play(edit game, [:dig])
-  expect game.act(:bury) fails :hands_full
+  expect game.act(:bury) fails :loaf_on_board
   play(edit game, [:keep])
   expect game.act(:bury) fails :no_dough
   play(edit game, List.filled(3, Action.walk(:south)))
@@ -240,7 +240,7 @@ test "she's told why she can't lift or cut a pot" {
   play(edit game, [:walk(:north), :bury, :walk(:north), :bury, :lift, :walk(:south)])
   expect game.act(:lift) fails :has_uncut_pot
   play(edit game, [:dig])
-  expect game.act(:cut) fails :hands_full
+  expect game.act(:cut) fails :loaf_on_board
 }
 
 test "after dark she can cut a pot, but not lift one" {

@@ -72,7 +72,7 @@ test "a reading on the map is in whole degrees, and fits two columns" {
 test "she and her stone are drawn at the place that the notebook names" {
   var game = at_the_oven()
   play(edit game, [:probe, :mark])
-  expect game.notebook.entries[0].line().contains("R12") and shown_at(game, "R12") == "@"
+  expect game.notebook.entries[0].text().contains("R12") and shown_at(game, "R12") == "@"
   play(edit game, [:walk(:north)])
   expect shown_at(game, "R12") == "▲" and shown_at(game, "R11") == "@"
 }

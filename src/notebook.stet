@@ -89,7 +89,7 @@ fn Line.can_take(self, reading: Entry) -> Bool {
 
 pub fn Line.text(self) -> Text {
   // Each reading is written with its own time.
-  claim result.starts_with(@first.line())
+  claim result.starts_with(@first.text())
   claim every (turn, found) in @later {
     result.contains(", {clock.time_of_day(turn)} {heat.text(found)}")
   }
@@ -97,7 +97,7 @@ pub fn Line.text(self) -> Text {
   // A line of readings fits the screen, since it has no more columns than bytes.
   claim if @first.note is :reading(_) { result.size <= 80 }
 
-  var text = @first.line()
+  var text = @first.text()
   for at, (turn, found) in @later {
     invariant if @first.note is :reading(_) { text.size <= 35 + 15 * at }
 
@@ -107,7 +107,8 @@ pub fn Line.text(self) -> Text {
   text
 }
 
-pub fn Entry.line(self) -> Text {
+// The entry in full, as it's written at the start of a line.
+pub fn Entry.text(self) -> Text {
   claim if @note is :reading(_) { result.size <= 35 }
 
   what = match @note {
@@ -129,5 +130,5 @@ test "a place's readings keep their own times, and leave out other places" {
   book.add(Entry { turn: 102, place: 5, note: :remark("smells of eggs") })
   book.add(Entry { turn: 400, place: 5, note: :reading(61_250) })
   expect book.readings_at(5) == [(100, 90_000), (400, 61_250)]
-  expect book.entries[3].line() == "Tue 09:20  F1   thermometer 61.3°"
+  expect book.entries[3].text() == "Tue 09:20  F1   thermometer 61.3°"
 }

@@ -8,7 +8,7 @@ fn page_of(entries: [Entry]) -> List<Text> {
 fn modeled_page(entries: [Entry]) -> List<Text> {
   var page = List<Text>()
   for entry in entries {
-    in_full = entry.line()
+    in_full = entry.text()
     if page.last() is some(above)
         and above.words().list() is [day_above, _, place_above, "thermometer", ..]
         and in_full.words().list() is [day, time, place, "thermometer", degrees]
