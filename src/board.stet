@@ -28,7 +28,7 @@ table look_of(crumb: Crumb) -> Look {
 }
 
 pub fn show(pot: Pot) {
-  loaf = Loaf.of(pot.temperatures())
+  loaf = pot.loaf()
   ui.label("THE LOAF FROM {grid.name(pot.latest.place)}: {loaf.summary()}", style: paint.heading)
   ui.label("")
   ui.row(height: :fixed(chart_rows + 1), gap: 2, padding: (1, 0), () => {
@@ -62,8 +62,8 @@ fn tasting_notes(loaf: Loaf) -> Text {
   }
 
   if loaf.crust == :crusty and loaf.is_edible() { notes.add(" The crust crackles.") }
-  if loaf.is_sweet and loaf.is_edible() { notes.add(" Slow heat has made it sweet as malt.") }
-  if loaf.is_soggy and loaf.crumb != :raw { notes.add(" It went cold, and its foot is soggy.") }
+  if loaf.is_called_sweet() { notes.add(" Slow heat has made it sweet as malt.") }
+  if loaf.is_called_soggy() { notes.add(" It went cold, and its foot is soggy.") }
   notes
 }
 

@@ -423,7 +423,7 @@ fn Game.lift(edit self) -> Outcome {
   @dig_down_to_pot()
   pot = @shore.take_out_pot(@place)
   @uncut = pot
-  straw = Loaf.of(pot.temperatures()).straw()
+  straw = pot.loaf().straw()
   @note(:lifted(pot.turns_buried(), straw))
   :lifted(straw)
 }
@@ -453,13 +453,13 @@ fn Game.cut(edit self) -> Outcome {
 fn Game.put_on_board(edit self, take pot: Pot) {
   proved require shore.has_felt_the_ground(pot, @shore.past)
 
-  @note(:cut(pot.turns_buried(), Loaf.of(pot.temperatures())))
+  @note(:cut(pot.turns_buried(), pot.loaf()))
   @on_board = pot
 }
 
 fn Game.give(edit self, index: Int) -> Outcome {
   pot = @on_board else fail Refusal.no_loaf
-  stars = @orders.fill(index, Loaf.of(pot.temperatures()), @now()) catch rejection {
+  stars = @orders.fill(index, pot.loaf(), @now()) catch rejection {
     fail match rejection {
       :not_open => Refusal.not_open
       :inedible => Refusal.inedible
@@ -472,7 +472,7 @@ fn Game.give(edit self, index: Int) -> Outcome {
 
 fn Game.keep(edit self) -> Outcome {
   pot = @on_board.take() else fail Refusal.no_loaf
-  :kept(Loaf.of(pot.temperatures()))
+  :kept(pot.loaf())
 }
 
 // She sets a stone here, or takes away the one that's here. Neither takes any time.

@@ -108,11 +108,17 @@ pub fn Loaf.straw(self) -> Straw {
   }
 }
 
+// Nobody tastes a loaf that can't be eaten, so its sweetness goes unmentioned.
+pub fn Loaf.is_called_sweet(self) -> Bool { @is_sweet and @is_edible() }
+
+// Raw dough is wet all through anyway, so its sogginess goes unmentioned.
+pub fn Loaf.is_called_soggy(self) -> Bool { @is_soggy and @crumb != :raw }
+
 // As in "brown, sweet".
 pub fn Loaf.summary(self) -> Text {
   var words: List<Text> = [@crumb.name]
   if @crust != :soft { words.push(@crust.name) }
-  if @is_sweet and @is_edible() { words.push("sweet") }
-  if @is_soggy and @crumb != :raw { words.push("soggy") }
+  if @is_called_sweet() { words.push("sweet") }
+  if @is_called_soggy() { words.push("soggy") }
   words.join(", ")
 }

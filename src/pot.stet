@@ -2,6 +2,7 @@
 import ./clock { Turn, turns_per_hour }
 import ./grid { Place }
 import ./heat { Heat }
+import ./loaf { Loaf }
 
 const most_turns_out = 2 * turns_per_hour
 
@@ -34,6 +35,9 @@ pub spec fn Pot.counts_no_turn_twice(self) -> Bool {
     and (if @earlier.last() is some(previous) { previous.until() <= @latest.buried_at })
     and end_to_end(@earlier).size <= @latest.buried_at
 }
+
+// Returns the loaf that she'd find if she cut it now. The claims spell this out, so as to check it.
+pub fn Pot.loaf(self) -> Loaf { Loaf.of(@temperatures()) }
 
 pub fn Pot.turns_buried(self) -> Int { @temperatures().size }
 

@@ -9,7 +9,6 @@ import ./game { Action, Game }
 import ./grid
 import ./heat
 import ./help
-import ./loaf { Loaf }
 import ./map
 import ./orders
 import ./paint
@@ -150,7 +149,7 @@ fn board_page(edit app: App, pot: Pot) {
   board.show(pot)
   ui.text(app.message, style: paint.warning)
   ui.spacer()
-  loaf = Loaf.of(pot.temperatures())
+  loaf = pot.loaf()
   var chosen: Size? = none
   for position, index in app.game.orders.open(app.game.now()) {
     order = app.game.orders.all[index]
