@@ -1,10 +1,12 @@
-// The cutting board: a picture of the cut loaf, and a chart of the heat that made it.
+// The cutting board: a picture of the cut loaf, a chart of the heat that made it, and her choices.
 import extra/term_ui as ui
 import extra/tui { Frame, Style }
 import ./clock
+import ./game { Game }
 import ./grid
 import ./heat { Heat, degree }
 import ./loaf { Crumb, Loaf }
+import ./orders { Order, Stars }
 import ./paint { rgb }
 import ./pot { Pot }
 
@@ -27,8 +29,35 @@ table look_of(crumb: Crumb) -> Look {
   :brick  => Look { color: 0x443a35, rows: 6, words: "It has baked to a brick. The knife skids off." }
 }
 
-pub fn show(pot: Pot) {
+// An order that the loaf could fill. `index` is its position among all of the week's orders.
+pub data Offer { key: Char, index: Size, order: Order, stars: Stars }
+
+pub fn offers_for(loaf: Loaf, game: Game) -> List<Offer> {
+  var offers = List<Offer>()
+  for position, index in game.orders.open(game.now()) {
+    order = game.orders.all[index]
+    if order.wish.stars_for(loaf) is some(stars) {
+      offers.push(Offer { key: Char(u8(Int('1') + position)), index, order, stars })
+    }
+  }
+
+  offers
+}
+
+pub fn show(pot: Pot, message: Str, offers: [Offer]) {
   loaf = pot.loaf()
+  show_loaf(pot, loaf)
+  ui.text(message, style: paint.warning)
+  ui.spacer()
+  for offer in offers {
+    stars = orders.stars_text(offer.stars)
+    ui.label(" {offer.key}  give it to {offer.order.label_with_day()}  {stars}")
+  }
+
+  ui.label(if loaf.is_edible() { " x  eat it yourself" } else { " x  leave it for the ravens" })
+}
+
+fn show_loaf(pot: Pot, loaf: Loaf) {
   ui.label("THE LOAF FROM {grid.name(pot.latest.place)}: {loaf.summary()}", style: paint.heading)
   ui.label("")
   ui.row(height: :fixed(chart_rows + 1), gap: 2, padding: (1, 0), () => {

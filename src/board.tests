@@ -7,7 +7,7 @@ fn board_for(temperatures: [Heat]) -> Text {
 
 fn board_of(pot: Pot) -> Text {
   var session = ui.Session.new((80, 24))
-  session.render((edit provider) => with ui.View = edit provider { show(pot) }).text()
+  session.render((edit provider) => with ui.View = edit provider { show(pot, "", []) }).text()
 }
 
 test "the board tells of a night that the lake came in" {

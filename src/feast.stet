@@ -14,9 +14,8 @@ pub fn show(game: Game, seed: u32) {
     ui.column(width: :fill, () => {
       ui.label("")
       for order in game.orders.all {
-        line = "{order.customer.pad_end(5)} {order.wish.words().pad_end(13)}"
         style = if order.stars is none { paint.faint } else { Style {} }
-        ui.label("{line} {orders.stars_text(order.stars else 0)}", style: style)
+        ui.label("{order.label()} {orders.stars_text(order.stars else 0)}", style: style)
       }
     })
   })

@@ -102,6 +102,11 @@ pub fn Wish.stars_for(self, loaf: Loaf) -> Stars? {
   max(most_stars - faults, 1)
 }
 
+// As in "Freyr golden", padded so that what follows it lines up in a list.
+pub fn Order.label(self) -> Text { "{@customer.pad_end(5)} {@wish.words().pad_end(13)}" }
+
+pub fn Order.label_with_day(self) -> Text { "{@label()} {clock.day_name(@due)}" }
+
 pub fn Order.is_open(self, now: Turn) -> Bool { @stars is none and @placed <= now <= @due }
 
 // Returns the indexes of the orders that can be filled now.

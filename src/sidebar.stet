@@ -4,7 +4,7 @@ import extra/tui { Run, Style }
 import ./clock { last_turn, turns_per_hour }
 import ./game { Game }
 import ./grid
-import ./orders { Order }
+import ./orders
 import ./paint
 import ./weather { Hour, Sky }
 
@@ -35,12 +35,8 @@ fn open_orders(game: Game) {
   for index in open {
     order = game.orders.all[index]
     is_due_today = clock.day_of(order.due) == clock.day_of(game.now())
-    ui.label(order_line(order), style: if is_due_today { paint.warning } else { Style {} })
+    ui.label(order.label_with_day(), style: if is_due_today { paint.warning } else { Style {} })
   }
-}
-
-pub fn order_line(order: Order) -> Text {
-  "{order.customer.pad_end(5)} {order.wish.words().pad_end(13)} {clock.day_name(order.due)}"
 }
 
 // The forecast is always right. It has a mark for each hour, beginning with this one.

@@ -10,7 +10,6 @@ import ./grid
 import ./heat
 import ./help
 import ./map
-import ./orders
 import ./paint
 import ./pot { Pot }
 import ./shore { Surface }
@@ -146,23 +145,12 @@ fn shore_page(edit app: App) {
 }
 
 fn board_page(edit app: App, pot: Pot) {
-  board.show(pot)
-  ui.text(app.message, style: paint.warning)
-  ui.spacer()
-  loaf = pot.loaf()
-  var chosen: Size? = none
-  for position, index in app.game.orders.open(app.game.now()) {
-    order = app.game.orders.all[index]
-    if order.wish.stars_for(loaf) is some(stars) {
-      ui.label(
-        " {position + 1}  give it to {sidebar.order_line(order)}  {orders.stars_text(stars)}"
-      )
-      if ui.is_pressed(:char(Char(u8(Int('1') + position)))) { chosen = index }
-    }
+  offers = board.offers_for(pot.loaf(), app.game)
+  board.show(pot, app.message, offers)
+  for offer in offers {
+    if ui.is_pressed(:char(offer.key)) { app.act(:give(offer.index)) }
   }
 
-  ui.label(if loaf.is_edible() { " x  eat it yourself" } else { " x  leave it for the ravens" })
-  if chosen is some(index) { app.act(:give(index)) }
   if ui.is_pressed(:char('x')) { app.act(:keep) }
   if ui.is_pressed(:char('q')) { app.question = :quit }
 }
