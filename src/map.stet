@@ -80,7 +80,7 @@ fn tile_at(game: Game, place: Place, layer: Layer, beat: Int) -> Tile {
 
   if layer == :readings
       and not is_pit
-      and game.notebook.readings_at(place).last() is some((turn, found)) {
+      and game.notebook.last_reading_at(place) is some((turn, found)) {
     return reading_tile(place, found, is_fresh: game.now() - turn <= fresh_turns)
   }
 

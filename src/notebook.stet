@@ -29,15 +29,18 @@ pub fn Notebook.new() -> Notebook { Notebook {} }
 
 pub fn Notebook.add(edit self, take entry: Entry) { @entries.push(entry) }
 
-// Returns when each reading at this place was taken and what it was, the oldest first.
-pub fn Notebook.readings_at(self, place: Place) -> List<(Turn, Heat)> {
-  claim result.last() == @latest_reading(place)
+// Returns when the last reading at this place was taken, and what it was.
+pub fn Notebook.last_reading_at(self, place: Place) -> (Turn, Heat)? {
+  claim result == @latest_reading(place)
 
-  @entries.filter_map(entry => {
-    if entry.place == place and entry.note is :reading(found) { (entry.turn, found) } else { none }
-  })
+  for entry in reverse @entries {
+    if entry.place == place and entry.note is :reading(found) { return (entry.turn, found) }
+  }
+
+  none
 }
 
+// The claims' own term for that, which is kept apart from the code that it checks.
 pub spec fn Notebook.latest_reading(self, place: Place) -> (Turn, Heat)? {
   entry = try @entries.last_where(each => each.place == place and each.note is :reading(_))
   if entry.note is :reading(found) { (entry.turn, found) } else { none }
@@ -128,7 +131,8 @@ test "a place's readings keep their own times, and leave out other places" {
   book.add(Entry { turn: 100, place: 5, note: :reading(90_000) })
   book.add(Entry { turn: 102, place: 6, note: :reading(10_000) })
   book.add(Entry { turn: 102, place: 5, note: :remark("smells of eggs") })
+  expect book.last_reading_at(5) == (100, 90_000) and book.last_reading_at(7) is none
   book.add(Entry { turn: 400, place: 5, note: :reading(61_250) })
-  expect book.readings_at(5) == [(100, 90_000), (400, 61_250)]
+  expect book.last_reading_at(5) == (400, 61_250)
   expect book.entries[3].text() == "Tue 09:20  F1   thermometer 61.3°"
 }

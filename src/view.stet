@@ -209,7 +209,7 @@ fn underfoot(game: Game) -> Text {
   stone = if game.stones.has(place) { ", marked" } else { "" }
   above = shore.above_water(place)
   level = if above > 0 { "{above / 10} cm above the lake" } else { "{-above / 10} cm deep" }
-  reading = if game.notebook.readings_at(place).last() is some((turn, found)) {
+  reading = if game.notebook.last_reading_at(place) is some((turn, found)) {
     " {heat.text(found)} on {clock.stamp(turn)}."
   } else {
     ""
