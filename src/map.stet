@@ -1,6 +1,6 @@
 // Draws the shore as she sees it, two columns to a place. It can be read without color too.
 import extra/tui { Frame, Style }
-import ./clock
+import ./clock { Turn }
 import ./game { Game }
 import ./grid { Place }
 import ./heat { Heat }
@@ -73,25 +73,27 @@ fn tile_at(game: Game, place: Place, layer: Layer, beat: Int) -> Tile {
   if place == game.place { return token("@ ", ink: 0xffffff, ground: 0xc2272d) }
   if place == game.shore.land.hut { return token(`/\`, ink: 0xffd98a, ground: 0x2f4a26) }
 
-  is_pit = game.shore.surface(place) == :pit
-  if game.stones.has(place) and game.shore.above_water(place) > 0 {
-    return token(if is_pit { "▲/" } else { "▲ " }, ink: 0xffffff, ground: 0x6b4fa0)
+  surface = game.shore.surface(place)
+  has_stone = game.stones.has(place) and game.shore.above_water(place) > 0
+
+  // Nothing is drawn over an open pit, since one that she forgets can spoil the loaf beside it.
+  if surface == :pit {
+    return if has_stone {
+      stone_tile("▲/")
+    } else {
+      dimmed(bare_tile(:pit, place, beat), game.now())
+    }
   }
 
-  if layer == :readings
-      and not is_pit
-      and game.notebook.last_reading_at(place) is some((turn, found)) {
+  if has_stone { return stone_tile("▲ ") }
+  if layer == :readings and game.notebook.last_reading_at(place) is some((turn, found)) {
     return reading_tile(place, found, is_fresh: game.now() - turn <= fresh_turns)
   }
 
-  tile = scenery(game, place, beat)
-  (night, darkness) = (rgb(0x0b1230), darkness_at(clock.hour_of(game.now())))
-  Tile {
-    ..tile,
-    ink: tile.ink.toward(night, darkness),
-    ground: tile.ground.toward(night, darkness),
-  }
+  dimmed(scenery(game, surface, place, beat), game.now())
 }
+
+fn stone_tile(glyph: Str) -> Tile { token(glyph, ink: 0xffffff, ground: 0x6b4fa0) }
 
 fn token(glyph: Str, ink: Int, ground: Int) -> Tile {
   Tile { glyph, ink: rgb(ink), ground: rgb(ground), is_bold: true }
@@ -112,11 +114,10 @@ fn heat_tile(place: Place, ground: Heat) -> Tile {
   Tile { glyph: "  ", ink: glow, ground: glow }
 }
 
-fn scenery(game: Game, place: Place, beat: Int) -> Tile {
-  surface = game.shore.surface(place)
-  look = look_of(surface)
-  ground = rgb(look.ground).toward(rgb(0x60707c), 2 * (grain(place) % 5))
-  if surface != :pit and game.shore.is_steaming(place) {
+// The ground, with any steam, rain or snow that's in the air over it.
+fn scenery(game: Game, surface: Surface, place: Place, beat: Int) -> Tile {
+  ground = ground_color(surface, place)
+  if game.shore.is_steaming(place) {
     glyph = wisps[(grain(place) + beat) % 4]
     return Tile { glyph, ink: rgb(0xffffff), ground: ground.toward(rgb(0xd8c8b8), 25) }
   }
@@ -124,20 +125,37 @@ fn scenery(game: Game, place: Place, beat: Int) -> Tile {
   // What's falling drifts down the screen, a row to a beat.
   sky = game.shore.weather.at(game.now()).sky
   gust = grain((place - beat * grid.columns).floor_mod(grid.size)) % 100
-  if surface != :pit and gust < 2 * sky.rainfall + 2 * sky.rainfall.sign() {
+  if gust < 2 * sky.rainfall + 2 * sky.rainfall.sign() {
     return Tile { glyph: "/ ", ink: rgb(0x74a8e0), ground }
   }
 
-  if surface != :pit and gust < sky.snowfall / 2 {
-    return Tile { glyph: "* ", ink: rgb(0xffffff), ground }
-  }
+  if gust < sky.snowfall / 2 { return Tile { glyph: "* ", ink: rgb(0xffffff), ground } }
 
+  bare_tile(surface, place, beat)
+}
+
+fn bare_tile(surface: Surface, place: Place, beat: Int) -> Tile {
+  (look, ground) = (look_of(surface), ground_color(surface, place))
   ripple = if surface is :lake | :flood { beat / 2 } else { 0 }
   Tile { glyph: look.glyphs[(grain(place) + ripple) % 4], ink: rgb(look.ink), ground }
 }
 
+fn ground_color(surface: Surface, place: Place) -> Rgb {
+  rgb(look_of(surface).ground).toward(rgb(0x60707c), 2 * (grain(place) % 5))
+}
+
 // A fixed number for each place that looks random.
 fn grain(place: Place) -> Int { ((place + 7) * (place + 131) * 2_654_435_761 / 4096) % 1000 }
+
+// Returns the tile as it looks in the light of this hour.
+fn dimmed(take tile: Tile, now: Turn) -> Tile {
+  (night, darkness) = (rgb(0x0b1230), darkness_at(clock.hour_of(now)))
+  Tile {
+    ..tile,
+    ink: tile.ink.toward(night, darkness),
+    ground: tile.ground.toward(night, darkness),
+  }
+}
 
 // In percent.
 table darkness_at(hour: Int) -> Int {
