@@ -2,11 +2,12 @@
 import ./clock { Turn }
 import ./game { Action, Game, Outcome }
 import ./heat { Heat }
+import ./help
 import ./orders { Order, Stars }
 
 const evening_hour = 18
 
-pub type Page = help | more_help | shore | notebook | writing
+pub type Page = help(help.Page) | shore | notebook | writing
 
 // Neither of these can be undone, so she's asked first.
 pub type Question = quit | sleep_early
@@ -16,7 +17,7 @@ pub type App {
   pub readonly game: Game,
   pub readonly message: Text = "The shore steams in the frost. Somewhere under it is an oven.",
   pub readonly is_refusal: Bool = false,
-  pub page: Page = :help,
+  pub page: Page = :help(:first),
   pub question: Question? = none,
   pub draft: Text = "",
   pub shows_readings: Bool = true,

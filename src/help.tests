@@ -4,19 +4,14 @@ import ./grid
 import ./heat { Causes, Heat, Pull, degree }
 import ./loaf { Loaf }
 
-fn first_page() -> Text {
+fn text_of(page: Page) -> Text {
   var session = ui.Session.new((80, 24))
-  session.render((edit provider) => with ui.View = edit provider { show_first_page() }).text()
-}
-
-fn second_page() -> Text {
-  var session = ui.Session.new((80, 24))
-  session.render((edit provider) => with ui.View = edit provider { show_second_page() }).text()
+  session.render((edit provider) => with ui.View = edit provider { show(page) }).text()
 }
 
 // Returns the degrees that the help says a pit can take from its neighbors, if it gives any.
 fn promised_drop() -> Int? {
-  rest = try first_page().cut_text("cools its neighbors by up to ").1
+  rest = try text_of(:first).cut_text("cools its neighbors by up to ").1
   rest.cut_text("°").0.to_int()
 }
 
@@ -72,7 +67,7 @@ fn number_in(text: Str) -> Int {
 }
 
 fn cells_after(title: Str) -> List<Text> {
-  text = first_page()
+  text = text_of(:first)
   row = text.lines().first_where(line => line.starts_with(title)) else panic("there's no such row")
   row.trim_prefix(title).words().map(cell => "{cell}")
 }
@@ -82,8 +77,9 @@ test "the table gives the hours for each reading, and says that they allow for t
   expect cells_after("golden") == ["21-26", "13-15", "9-11", "7-8"]
   expect cells_after("brown") == ["32-39", "19-23", "14-17", "11-13"]
   expect cells_after("dark") == ["45-59", "27-35", "20-25", "15-19"]
-  expect first_page().contains("These hours are for steady ground, and for a pot buried once.")
-  expect first_page().contains("They allow for the digging, in a fresh hole or one just emptied.")
+  expect text_of(:first).contains("These hours are for steady ground, and for a pot buried once.")
+  expect text_of(:first)
+    .contains("They allow for the digging, in a fresh hole or one just emptied.")
 }
 
 fn recipe_on_the_page(crumb: Crumb, column: Int) -> Recipe {
@@ -191,7 +187,7 @@ test "from a reading of 105°, a crust can take the hours that the help says, an
     :emptied(_) => (9, "or 9 in a hole that you've just emptied")
   }
 
-  expect second_page().contains(advice)
+  expect text_of(:second).contains(advice)
   grounds = steady_grounds(reading)
   expect grounds.any(ground => Loaf.of(felt_in(ground, reading, hole, hours - 1)).crust == :soft)
   expect grounds.all(ground => Loaf.of(felt_in(ground, reading, hole, hours)).crust == :crusty)
@@ -199,7 +195,7 @@ test "from a reading of 105°, a crust can take the hours that the help says, an
 
 // Returns the hours for which the table's page says that cooled ground goes on warming.
 fn promised_recovery() -> Int? {
-  rest = try first_page().cut_text("For about ").1
+  rest = try text_of(:first).cut_text("For about ").1
   rest.cut_text(" hours after rain or digging").0.to_int()
 }
 

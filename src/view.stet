@@ -63,7 +63,7 @@ pub fn show(edit app: App) {
         :shore if app.game.is_over() => feast_page(edit app)
         :shore if app.game.on_board is some(pot) => board_page(edit app, pot)
         :shore => shore_page(edit app)
-        :help | :more_help => help_page(edit app)
+        :help(page) => help_page(edit app, page)
         :notebook | :writing => notebook_page(edit app)
       })
     }
@@ -92,18 +92,10 @@ fn ask(edit app: App, question: Question) {
   })
 }
 
-fn help_page(edit app: App) {
-  is_first = app.page == :help
-  if is_first { help.show_first_page() } else { help.show_second_page() }
-  ui.spacer()
-  other_page = if is_first { "→ moving a pot and more recipes" } else { "← recipes and keys" }
-  ui.styled_text([
-    Run { text: "Press Space to go out. ? brings the help back.   ", style: paint.faint },
-    Run { text: other_page, style: Style { color: :cyan } },
-  ])
-
-  if ui.is_pressed(:right) or ui.is_pressed(:char('l')) { app.page = :more_help }
-  if ui.is_pressed(:left) or ui.is_pressed(:char('h')) { app.page = :help }
+fn help_page(edit app: App, page: help.Page) {
+  help.show(page)
+  if ui.is_pressed(:right) or ui.is_pressed(:char('l')) { app.page = :help(:second) }
+  if ui.is_pressed(:left) or ui.is_pressed(:char('h')) { app.page = :help(:first) }
   if ui.is_pressed(:char(' ')) or ui.is_pressed(:enter) or is_closed_by('?') { app.page = :shore }
 }
 
@@ -140,7 +132,7 @@ fn shore_page(edit app: App) {
   if ui.is_pressed(:char('n')) { app.page = :notebook }
   if ui.is_pressed(:char('t')) { app.shows_readings = not app.shows_readings }
   if ui.is_pressed(:char('z')) { app.go_to_bed() }
-  if ui.is_pressed(:char('?')) { app.page = :help }
+  if ui.is_pressed(:char('?')) { app.page = :help(:first) }
   if ui.is_pressed(:char('q')) { app.question = :quit }
 }
 

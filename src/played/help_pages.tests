@@ -5,14 +5,14 @@ import ./player { Player, enter, escape, expect_parts, left_arrow, right_arrow, 
 
 // The view keeps to 80 by 24 in any window, so only a page that's drawn alone has room to spare.
 test "no line of the help is wrapped or cut off at 80 by 24" {
-  keys = each("?", "?l")
+  (keys, page) = each(("?", help.Page.first), ("?l", help.Page.second))
   var roomy = ui.Session.new((200, 100))
-  page = roomy.render((edit provider) => with ui.View = edit provider {
-    if keys == "?" { help.show_first_page() } else { help.show_second_page() }
-  })
+  whole = roomy.render((edit provider) => with ui.View = edit provider { help.show(page) }).text()
+  (advice, footer) = (whole.lines()[..99].join("\n"), whole.lines()[99])
 
   screen = screen_after(keys)
-  expect screen.starts_with(page.text().trim_end()) and not screen.contains("…")
+  expect screen.starts_with(advice.trim_end()) and screen.lines()[23] == footer
+  expect not screen.contains("…")
 }
 
 test "the help's first page has the table of hours, and gives the hour that a pot is due" {
