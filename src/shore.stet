@@ -129,17 +129,18 @@ fn causes(land: Land, weather: Weather, pits: [Place], place: Place, turn: Turn)
   claim result.spring == land.at(place).flow * land.at(place).spring.strength(turn) / 100
   claim result.air == weather.at(turn).air * 1000
 
-  // Each kind of cooling is at work exactly where it has a cause.
-  claim (result.rain > 0) == (weather.at(turn).sky is :rain | :downpour)
-  claim (result.lake > 0) == (land.at(place).height - weather.at(turn).lake < 120)
-  claim (result.digging > 0) == pits.any(pit => grid.distance(pit, place) <= 1)
+  // Players plan by these rates, which NOTES.md gives. Each is 0 where it has no cause.
+  claim result.rain == match weather.at(turn).sky {
+    :rain => 44
+    :downpour => 110
+    :frost | :overcast | :snow => 0
+  }
 
-  // Players plan by these rates, which NOTES.md gives.
   spec above_water = land.at(place).height - weather.at(turn).lake
   claim if above_water <= 0 { result.lake == 1500 }
   claim if 0 < above_water < 120 { result.lake == 120 - above_water }
-  claim if weather.at(turn).sky == :rain { result.rain == 44 }
-  claim if weather.at(turn).sky == :downpour { result.rain == 110 }
+  claim if above_water >= 120 { result.lake == 0 }
+
   spec pits_beside = pits.count(pit => grid.distance(pit, place) == 1)
   claim result.digging == 45 * pits_beside + if pits.has(place) { 300 } else { 0 }
 
@@ -151,34 +152,6 @@ fn causes(land: Land, weather: Weather, pits: [Place], place: Place, turn: Turn)
     rain: hour.sky.rainfall * 22,
     lake: lake_pull(patch.height - hour.lake),
     digging: digging_pull(pits, place),
-  }
-}
-
-// How hard each kind of cooling pulls depends on its own cause, and on nothing else.
-pub proof fn like_causes_cool_alike(
-  land: Land,
-  weather: Weather,
-  pits: [Place],
-  place: Place,
-  turn: Turn,
-  other_pits: [Place],
-  other_place: Place,
-  other_turn: Turn,
-) {
-  require pits.all_distinct(pit => pit), other_pits.all_distinct(pit => pit)
-
-  spec here = causes(land, weather, pits, place, turn)
-  spec there = causes(land, weather, other_pits, other_place, other_turn)
-  claim if weather.at(turn).sky == weather.at(other_turn).sky { here.rain == there.rain }
-  claim if land.at(place).height - weather.at(turn).lake
-      == land.at(other_place).height - weather.at(other_turn).lake {
-    here.lake == there.lake
-  }
-
-  claim if pits.has(place) == other_pits.has(other_place)
-      and pits.count(pit => grid.distance(pit, place) == 1)
-        == other_pits.count(pit => grid.distance(pit, other_place) == 1) {
-    here.digging == there.digging
   }
 }
 
