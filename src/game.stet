@@ -107,7 +107,7 @@ pub type Game {
   claim if @on_board is some(pot) { shore.has_felt_the_ground(pot, @shore.past) }
   claim if @uncut is some(pot) { shore.has_felt_the_ground(pot, @shore.past) }
 
-  // Most rules are claimed of `act`. These also bind any method that's added beside it.
+  // No method rewrites the notebook, the past, the land or the weather. `act` has the other rules.
   claim every method {
     (old @notebook.entries).is_prefix_of(@notebook.entries)
       and (old @shore.past).is_prefix_of(@shore.past)
@@ -155,10 +155,6 @@ pub fn Game.act(edit self, action: Action) -> Outcome {
 
   claim if succeeds { @place == (old self).destination(action) }
 
-  // Neither the past nor the notebook is ever rewritten.
-  claim (old @shore.past).is_prefix_of(@shore.past)
-  claim (old @notebook.entries).is_prefix_of(@notebook.entries)
-
   // A pit opens or closes only under her spade. Digging opens one in whole ground that has no pot,
   // and any other spadework leaves the ground whole.
   spec uses_spade = succeeds and action is :dig | :lift | :bury
@@ -174,15 +170,10 @@ pub fn Game.act(edit self, action: Action) -> Outcome {
   // Nor does she touch the heat in passing. Every turn that goes by follows the one rule, with the
   // pits that were open already and the hole that she's working in.
   spec pits = if uses_spade { shore.with_pit(old @shore.pits, old @place) } else { old @shore.pits }
-  claim identical(@shore.land, old @shore.land) and identical(@shore.weather, old @shore.weather)
   claim every turn in old @shore.now..@shore.now { @shore.followed_the_rule(turn, pits) }
 
-  // She's told the heat under her feet, and that's what is noted.
-  claim if succeeds and action is :probe {
-    result == :probed(@shore.heats[@place])
-      and @notebook.entries.last()
-        == Entry { turn: @shore.now, place: @place, note: :reading(@shore.heats[@place]) }
-  }
+  // A probe tells her the heat under her feet.
+  claim if succeeds and action is :probe { result == :probed(@shore.heats[@place]) }
 
   // The notebook gets one true entry for each probe, burial, straw, loaf or remark, and no others.
   claim @notebook.entries
