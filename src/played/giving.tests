@@ -14,7 +14,25 @@ test "a raw loaf isn't offered to anyone" {
   expect not screen_after("kkbd").contains("give it") and screen_after("kkbd1").contains("THE LOAF")
 }
 
-test "the first loaf on shore 1 can go to someone who wanted quite another, for one star" {
+test "the README's first loaf runs as shown" {
+  var player = Player.new()
+  expect_parts(player.press(""), ["Mon 08:00", "your hut"])
+  expect player.press("llkkkkk").contains("R12: bare earth, steaming")
+  expect player.press("p").contains("The thermometer settles at 104.6°.")
+  expect player.press("wwwwwwwwww").contains("Mon 18:00")
+  expect player.press("bs").contains("▲ R12 down 0h00")
+  expect player.press("z").contains("Tue 07:00")
+  expect_parts(player.press("llkkkkkd"), [
+    "THE LOAF FROM R12: brown, crusty",
+    "13h30 in the ground",
+    "Baking: 576 ",
+    "2  give it to Gróa  brown ",
+  ])
+  thanks = "★★★ Gróa eats a slice with closed eyes, and says it's just like Grandmother's."
+  expect player.press("2").contains(thanks)
+}
+
+test "that loaf earns one star from someone who wanted it dark and sweet" {
   var player = Player.new()
   screen = player.press("{to_the_oven}p" + "w".repeat(10) + "bsz{to_the_oven}d")
   expect screen.lines()[0].trim() == "THE LOAF FROM R12: brown, crusty"
