@@ -1,7 +1,7 @@
 // The terms that the claims in game.stet use. None of this is built into the program.
 //
-// It's written from NOTES.md and the help page, with its own numbers. It mustn't borrow game.stet's
-// constants or helpers, or one slip would change both a rule and its check.
+// It's written from README.md, NOTES.md and the help, with its own numbers. It mustn't borrow
+// game.stet's constants or helpers, or one slip would change both a rule and its check.
 part of game
 
 spec fn is_same_pot(a: Pot, b: Pot) -> Bool {
