@@ -83,7 +83,7 @@ The claims in the code have the finer points, and `stet prove --list-claims` lis
 ## What's only tested
 - **The keys and the screens** are tested by playing, and so is the first loaf above. That includes how
   a time, a heat and a place are written, which customer each number stands for, the total of stars,
-  and all that you're told. Most colors, and the picture of the loaf, aren't checked at all.
+  and the hints and news. Most colors, and the picture of the loaf, aren't checked at all.
 - **The help's figures** are tested. Every hour in its table is baked on a model of steady ground, in
   fresh and just emptied holes. The same model checks the hours for a crust, and the 12 of warming.
 - **The making of shores,** with their weather, orders, first heat, snow, moss and steam, is tried on
